@@ -1,0 +1,18 @@
+# Notes
+
+## Open questions about the spec
+- **Does padding also go beside an unusable stretch?** We say yes. The positions there are neglected just as those at a source's ends are, so nothing else would be even.
+- **Is a source with no room for a window left out of padded draws?** We say no, since "evenly by covered position" means every usable position. It's still reported.
+- **What is "around an event"?** We pick an event, each as likely as any other, and then one of the legal starts whose window holds all of it. If the event is longer than a window, the window lies inside it. These windows are never padded, and an event that has none is reported.
+
+## Rules that must always hold
+1. No window crosses from one source into another, or includes an unusable position.
+2. When drawing by start, every legal start is equally likely.
+3. When drawing with padding, every usable position is equally likely to be covered, however near an edge it is.
+4. A window that's drawn around an event holds that event, and no event is left out without being reported.
+5. The chance given for a position is exactly the chance that one draw covers it.
+6. A source with no room for a window is reported, along with its longest usable stretch, and no other source is.
+
+## Other rules
+- An unusable stretch or an event that reaches outside its source is refused, and not trimmed, since it's probably in the wrong unit or on the wrong source.
+- An empty unusable stretch marks nothing. An empty event is refused.
