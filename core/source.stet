@@ -1,0 +1,112 @@
+// One source as the caller describes it, and the stretches of it that can be used.
+
+// The positions from start up to end, which is left out.
+pub data Span { start: Int, end: Int }
+
+// The span of just one position.
+pub fn Span.at(position: Int) -> Span { Span { start: position, end: position + 1 } }
+
+pub fn Span.size(self) -> Int { @end - @start }
+
+pub fn Span.has(self, position: Int) -> Bool { @start <= position < @end }
+
+Span is Shown {
+  fn text(self) -> Text { "{@start}..{@end}" }
+}
+
+// A recording, a log or a document, whose positions count from 0. The spans may come in any order,
+// and may overlap.
+pub data Source { length: Int, unusable: List<Span> = [], events: List<Span> = [] }
+
+pub spec fn Source.is_usable(self, position: Int) -> Bool {
+  0 <= position < @length and every bad in @unusable { not (bad.start <= position < bad.end) }
+}
+
+// Whether all the positions from start up to end are usable.
+pub spec fn Source.is_clear(self, start: Int, end: Int) -> Bool {
+  every position in start..end { @is_usable(position) }
+}
+
+// Whether a span is a run of usable positions that can't be made longer at either end.
+pub spec fn Source.is_stretch(self, span: Span) -> Bool {
+  0 <= span.start < span.end <= @length
+    and @is_clear(span.start, span.end)
+    and not @is_usable(span.start - 1)
+    and not @is_usable(span.end)
+}
+
+pub spec fn Source.is_valid(self) -> Bool {
+  @length >= 0
+    and (every bad in @unusable { 0 <= bad.start <= bad.end <= @length })
+    and every event in @events { 0 <= event.start < event.end <= @length }
+}
+
+// What's wrong with a source. A span that reaches outside its source is probably in the wrong unit
+// or on the wrong source, so trimming it would let the positions that it meant be drawn.
+pub type Flaw = negative_length | bad_unusable(Span) | bad_event(Span)
+
+Flaw is Shown {
+  fn text(self) -> Text {
+    match self {
+      :negative_length => "its length is negative"
+      :bad_unusable(span) => "the unusable stretch {span} is backward or reaches outside it"
+      :bad_event(span) => "the event {span} is empty, is backward or reaches outside it"
+    }
+  }
+}
+
+pub fn Source.flaw(self) -> Flaw? {
+  claim (result is none) == @is_valid()
+
+  if @length < 0 { return :negative_length }
+  for bad in @unusable {
+    if not (0 <= bad.start <= bad.end <= @length) { return :bad_unusable(bad) }
+  }
+
+  for event in @events {
+    if not (0 <= event.start < event.end <= @length) { return :bad_event(event) }
+  }
+
+  none
+}
+
+// Returns what's left between the unusable stretches, in order.
+pub fn Source.usable_stretches(self) -> List<Span> {
+  proved require @is_valid()
+  claim every span in result { @is_stretch(span) }
+  claim every j in 0..result.size {
+    every i in 0..j { result[i].end < result[j].start }
+  }
+
+  claim every position in 0..@length {
+    if @is_usable(position) {
+      any span in result { span.has(position) }
+    }
+  }
+
+  // An empty span marks nothing, so it mustn't split a stretch in two.
+  var blocked = @unusable.filter(bad => bad.start < bad.end)
+  blocked.sort_by_int(bad => bad.start)
+
+  var stretches = List<Span>(), start = 0
+  for at, bad in blocked {
+    invariant 0 <= start <= @length and not @is_usable(start - 1)
+    invariant every i in 0..at { blocked[i].end <= start }
+    invariant every span in stretches { @is_stretch(span) and span.end < start }
+    invariant every j in 0..stretches.size {
+      every i in 0..j { stretches[i].end < stretches[j].start }
+    }
+
+    invariant every position in 0..start {
+      if @is_usable(position) {
+        any span in stretches { span.has(position) }
+      }
+    }
+
+    if start < bad.start { stretches.push(Span { start, end: bad.start }) }
+    start = max(start, bad.end)
+  }
+
+  if start < @length { stretches.push(Span { start, end: @length }) }
+  stretches
+}
