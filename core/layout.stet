@@ -1,0 +1,67 @@
+// The usable stretches of all the sources, in one sorted list.
+
+import ./source { Source, Span }
+
+pub data Stretch { source: Size, span: Span }
+
+pub type Layout { pub readonly sources: List<Source>, pub readonly stretches: List<Stretch> }
+  claim every source in @sources { source.is_valid() }
+  claim every stretch in @stretches {
+    stretch.source < @sources.size and @sources[stretch.source].is_stretch(stretch.span)
+  }
+  claim are_in_order(@stretches)
+  claim every number, source in @sources { has_all_of(@stretches, number, source) }
+
+pub fn Layout.new(take sources: List<Source>) -> Layout {
+  proved require every source in sources { source.is_valid() }
+  claim result.sources == old sources
+
+  var stretches = List<Stretch>()
+  for number, source in sources {
+    invariant every stretch in stretches {
+      stretch.source < number and sources[stretch.source].is_stretch(stretch.span)
+    }
+
+    invariant are_in_order(stretches)
+    invariant every done in 0..number { has_all_of(stretches, done, sources[done]) }
+
+    stretches.append(source.usable_stretches().map(span => Stretch { source: number, span }))
+  }
+
+  Layout { sources, stretches }
+}
+
+// Returns the place in the list of the stretch that holds a position, or else of the next one.
+pub fn Layout.seek(self, source: Int, position: Int) -> Size {
+  claim result <= @stretches.size
+  claim every at, stretch in @stretches { (at < result) == stretch.is_before(source, position) }
+
+  @stretches.partition_point(stretch => stretch.is_before(source, position))
+}
+
+pub fn Stretch.is_before(self, source: Int, position: Int) -> Bool {
+  @source < source or (@source == source and @span.end <= position)
+}
+
+pub fn Stretch.has(self, source: Int, position: Int) -> Bool {
+  @source == source and @span.has(position)
+}
+
+spec fn are_in_order(stretches: [Stretch]) -> Bool {
+  every j in 0..stretches.size {
+    every i in 0..j {
+      stretches[i].source < stretches[j].source
+        or (stretches[i].source == stretches[j].source
+          and stretches[i].span.end < stretches[j].span.start)
+    }
+  }
+}
+
+// Whether each usable position of a source is in one of the stretches.
+spec fn has_all_of(stretches: [Stretch], number: Int, source: Source) -> Bool {
+  every position in 0..source.length {
+    if source.is_usable(position) {
+      any stretch in stretches { stretch.source == number and stretch.span.has(position) }
+    }
+  }
+}
