@@ -1,0 +1,45 @@
+// Drawing evenly by start. A start is legal if a whole window from there is usable, and the legal
+// starts are numbered from 0, by source and then by offset.
+
+part of random_windows
+
+pub fn Index.start_count(self) -> Int { @starts.count() }
+
+// Returns the window at the legal start that has this number.
+pub fn Index.nth_start(self, n: Int) -> Window {
+  require 0 <= n < @start_count()
+  claim result.size == @window_size and @is_clear(result.source, result.offset, @window_size)
+
+  (block, step) = @starts.find(n)
+  stretch = @layout.stretches[block]
+  Window { source: stretch.source, offset: stretch.span.start + step, size: @window_size }
+}
+
+// Counts the legal starts in earlier sources, and those before this offset in this one.
+fn Index.starts_before(self, source: Int, offset: Int) -> Int {
+  claim 0 <= result <= @start_count()
+
+  block = @layout.seek(source, offset)
+  first = @starts.bounds[block]
+  stretch = @layout.stretches.get(block) else return first
+  if not stretch.has(source, offset) { return first }
+  first + min(offset - stretch.span.start, @starts.bounds[block + 1] - first)
+}
+
+// No start has two numbers.
+pub proof fn starts_are_distinct(index: Index, m: Int, n: Int) {
+  require 0 <= m < n < index.start_count()
+
+  spec a = index.nth_start(m)
+  spec b = index.nth_start(n)
+  claim a.source < b.source or (a.source == b.source and a.offset < b.offset)
+}
+
+// Every legal start has a number.
+pub proof fn no_start_is_missed(index: Index, source: Int, offset: Int) {
+  require index.is_clear(source, offset, index.window_size)
+
+  spec n = index.starts_before(source, offset)
+  claim 0 <= n < index.start_count()
+  claim index.nth_start(n).source == source and index.nth_start(n).offset == offset
+}

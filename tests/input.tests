@@ -1,0 +1,27 @@
+import random_windows { Index, Source, Span, Window }
+
+expect Index.new([Source { length: 5 }], 0) fails :bad_window_size(0)
+expect Index.new([], Int.min_value()) fails :bad_window_size(_)
+
+expect Index.new([Source { length: 5 }, Source { length: -1 }], 2) fails :bad_source(
+  1,
+  :negative_length,
+)
+
+test "a refusal names the source and the span" {
+  _ = Index.new([Source { length: 5, unusable: [Span.at(5)] }], 2) catch e {
+    expect "{e}"
+      == "source 0 is invalid: the unusable stretch 5..6 is backward or reaches outside it"
+    return
+  }
+
+  expect false
+}
+
+test "a source may be as long as an Int can count" {
+  longest = Source { length: Int.max_value() }
+  index = Index.new([longest], 1)
+  last = Int.max_value() - 1
+  expect index.nth_start(last) == Window { source: 0, offset: last, size: 1 }
+  expect Index.new([longest, Source { length: 1 }], 1) fails :too_many_windows
+}

@@ -1,0 +1,40 @@
+// A slow, plain version of the package, written from the spec. It looks at every position, and
+// calls none of the package's functions.
+
+import random_windows { Source, Span, Window }
+
+pub fn span(start: Int, end: Int) -> Span { Span { start, end } }
+
+// Generated sources are small, so that their spans often touch and overlap.
+pub type Length = Int where 0 <= it <= 24
+pub type WindowSize = Int where 1 <= it <= 9
+pub data Sketch { length: Length, unusable: List<(Length, Length)> }
+
+pub fn sources_from(sketches: [Sketch]) -> List<Source> {
+  sketches.map(sketch => {
+    length = sketch.length
+    unusable = sketch.unusable.first_items(4).map(((at, size)) => {
+      start = at % (length + 1)
+      span(start, min(start + size % 5, length))
+    })
+
+    Source { length, unusable }
+  })
+}
+
+pub fn is_usable(source: Source, position: Int) -> Bool {
+  0 <= position < source.length and not source.unusable.any(bad => bad.start <= position < bad.end)
+}
+
+pub fn legal_windows(sources: [Source], size: Int) -> List<Window> {
+  var windows = List<Window>()
+  for number, source in sources {
+    for offset in 0..source.length {
+      if List.filled_by(size, step => offset + step).all(each => is_usable(source, each)) {
+        windows.push(Window { source: number, offset, size })
+      }
+    }
+  }
+
+  windows
+}
