@@ -9,7 +9,7 @@
 
 pub module
 
-part sampling/by_start
+part sampling/by_start, sampling/short_sources
 
 import random { Rng }
 import ./core/layout { Layout }

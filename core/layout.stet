@@ -39,6 +39,20 @@ pub fn Layout.seek(self, source: Int, position: Int) -> Size {
   @stretches.partition_point(stretch => stretch.is_before(source, position))
 }
 
+// Returns a source's longest usable stretch, which is the first of any that tie, or none if nothing
+// in it is usable.
+pub fn Layout.longest_stretch(self, number: Size) -> Span? {
+  require number < @sources.size
+  spec source = @sources[number]
+  claim if result is some(span) { source.is_stretch(span) }
+  claim every stretch in @stretches {
+    if stretch.source == number { result is some(span) and span.size() >= stretch.span.size() }
+  }
+
+  own = @stretches[@seek(number, 0)..@seek(number + 1, 0)]
+  own.max_by(stretch => stretch.span.size())?.span
+}
+
 pub fn Stretch.is_before(self, source: Int, position: Int) -> Bool {
   @source < source or (@source == source and @span.end <= position)
 }

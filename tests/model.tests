@@ -1,7 +1,7 @@
 // A slow, plain version of the package, written from the spec. It looks at every position, and
 // calls none of the package's functions.
 
-import random_windows { Source, Span, Window }
+import random_windows { ShortSource, Source, Span, Window }
 
 pub fn span(start: Int, end: Int) -> Span { Span { start, end } }
 
@@ -37,4 +37,23 @@ pub fn legal_windows(sources: [Source], size: Int) -> List<Window> {
   }
 
   windows
+}
+
+pub fn short_sources(sources: [Source], size: Int) -> List<ShortSource> {
+  var found = List<ShortSource>()
+  for number, source in sources {
+    if not legal_windows([source], size).is_empty() { continue }
+
+    // This tries each smaller window, so the last one to fit is the longest stretch.
+    var longest: Span? = none
+    for smaller in 1..size {
+      if legal_windows([source], smaller).first() is some(window) {
+        longest = span(window.offset, window.offset + smaller)
+      }
+    }
+
+    found.push(ShortSource { source: number, longest })
+  }
+
+  found
 }

@@ -1,0 +1,66 @@
+// The report on sources that have no room for a window.
+
+part of random_windows
+
+// `longest` is the source's longest usable stretch, or none if nothing in it is usable.
+pub data ShortSource { source: Int, longest: Span? }
+
+ShortSource is Shown {
+  fn text(self) -> Text {
+    longest = @longest else return "source {@source} has nothing usable"
+    "source {@source} has no room for a window: its longest usable stretch is {longest}"
+  }
+}
+
+// Lists the sources that have no legal start, in order.
+pub fn Index.short_sources(self) -> List<ShortSource> {
+  claim every short in result { @is_true_report(short) }
+  claim every source in 0..@layout.sources.size {
+    @has_room(source) or any short in result { short.source == source }
+  }
+
+  var found = List<ShortSource>()
+  for source in 0..@layout.sources.size {
+    invariant every short in found { @is_true_report(short) }
+    invariant every done in 0..source {
+      @has_room(done) or any short in found { short.source == done }
+    }
+
+    if @report_on(source) is some(short) { found.push(short) }
+  }
+
+  found
+}
+
+fn Index.report_on(self, source: Size) -> ShortSource? {
+  require source < @layout.sources.size
+  claim if result is some(short) {
+    short.source == source and @is_true_report(short)
+  } else {
+    @has_room(source)
+  }
+
+  longest = @layout.longest_stretch(source)
+  if longest is some(span) and span.size() >= @window_size { return none }
+  ShortSource { source, longest }
+}
+
+// Whether `size` usable positions follow one another somewhere in a source.
+pub spec fn Index.has_run(self, source: Int, size: Int) -> Bool {
+  any offset: Int { @is_clear(source, offset, size) }
+}
+
+pub spec fn Index.has_room(self, source: Int) -> Bool { @has_run(source, @window_size) }
+
+// The source has no room, the stretch is usable, and no longer one is.
+pub spec fn Index.is_true_report(self, short: ShortSource) -> Bool {
+  0 <= short.source < @layout.sources.size
+    and not @has_room(short.source)
+    and if short.longest is some(span) {
+      span.start < span.end
+        and @is_clear(short.source, span.start, span.end - span.start)
+        and not @has_run(short.source, span.end - span.start + 1)
+    } else {
+      not @has_run(short.source, 1)
+    }
+}
