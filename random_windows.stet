@@ -9,7 +9,7 @@
 
 pub module
 
-part sampling/by_start, sampling/short_sources
+part sampling/by_start, sampling/by_position, sampling/short_sources
 
 import random { Rng }
 import ./core/layout { Layout }
@@ -21,11 +21,18 @@ pub type Source = sources.Source
 pub type Flaw = sources.Flaw
 
 pub type Sampling =
-  | by_start  // Every legal start is equally likely.
+  | by_start     // Every legal start is equally likely.
+  | by_position  // Every usable position is equally likely to be covered, which takes padding.
 
-// An excerpt, which is the `size` positions from `offset` on. Its source is a place in the list
-// that the index was made from.
-pub data Window { source: Int, offset: Int, size: Int }
+// An excerpt is `pad_before` blanks, the source's `size` positions from `offset` on, and then
+// `pad_after` blanks. The three add up to the window size, and only :by_position has blanks.
+pub data Window {
+  source: Int,  // This is a place in the list that the index was made from.
+  offset: Int,
+  size: Int,
+  pad_before: Int = 0,
+  pad_after: Int = 0,
+}
 
 pub fn Window.covers(self, source: Int, position: Int) -> Bool {
   @source == source and position >= @offset and position - @offset < @size
@@ -50,13 +57,15 @@ NothingToDraw is Shown {
   fn text(self) -> Text {
     match @sampling {
       :by_start => "no source has room for a window"
+      :by_position => "no source has a usable position"
     }
   }
 }
 
-pub type Index { pub readonly window_size: Int, layout: Layout, starts: Tickets }
+pub type Index { pub readonly window_size: Int, layout: Layout, starts: Tickets, padded: Tickets }
   claim @window_size >= 1
   claim @starts.are_for(@layout.stretches, 1 - @window_size)
+  claim @padded.are_for(@layout.stretches, @window_size - 1)
 
 pub fn Index.new(take sources: List<Source>, window_size: Int) -> Index fails InvalidInput {
   claim if succeeds {
@@ -75,7 +84,8 @@ pub fn Index.new(take sources: List<Source>, window_size: Int) -> Index fails In
 
   layout = Layout.new(sources)
   starts = Tickets.of(layout.stretches, 1 - window_size) else fail :too_many_windows
-  Index { window_size, layout, starts }
+  padded = Tickets.of(layout.stretches, window_size - 1) else fail :too_many_windows
+  Index { window_size, layout, starts, padded }
 }
 
 // The sources, as they were given.
@@ -84,23 +94,35 @@ pub fn Index.sources(self) -> [Source] { @layout.sources }
 // Draws one window. Draws are independent, so a window may come up again.
 pub fn Index.draw(self, sampling: Sampling, edit rng: Rng) -> Window fails NothingToDraw {
   claim if succeeds { @is_clear(result.source, result.offset, result.size) }
+  claim if succeeds {
+    result.pad_before + result.size + result.pad_after == @window_size
+  }
 
-  // The generator is asked for one of all the legal starts, and its answer is used as it is.
-  claim if sampling is :by_start {
-    fails == (@start_count() == 0)
-      and if succeeds {
-        Rng.below.calls.size == 1
-          and any Rng.below(_, count) returned ticket {
-            count == @start_count() and result == @nth_start(ticket)
-          }
+  claim fails == @is_empty(sampling)
+
+  // The generator chooses once among all the windows, and its answer is used as it is.
+  claim if succeeds {
+    Rng.below.calls.size == 1
+      and any Rng.below(_, count) returned n {
+        match sampling {
+          :by_start => count == @start_count() and result == @nth_start(n)
+          :by_position => count == @padded_count() and result == @nth_padded(n)
+        }
       }
   }
 
+  if @is_empty(sampling) { fail NothingToDraw { sampling } }
   match sampling {
-    :by_start => {
-      if @start_count() == 0 { fail NothingToDraw { sampling } }
-      @nth_start(rng.below(@start_count()))
-    }
+    :by_start => @nth_start(rng.below(@start_count()))
+    :by_position => @nth_padded(rng.below(@padded_count()))
+  }
+}
+
+// Whether there's nothing to draw in this way.
+pub fn Index.is_empty(self, sampling: Sampling) -> Bool {
+  match sampling {
+    :by_start => @start_count() == 0
+    :by_position => @padded_count() == 0
   }
 }
 

@@ -25,3 +25,11 @@ test "a source may be as long as an Int can count" {
   expect index.nth_start(last) == Window { source: 0, offset: last, size: 1 }
   expect Index.new([longest, Source { length: 1 }], 1) fails :too_many_windows
 }
+
+test "the padded windows have to be countable too" {
+  expect Index.new([Source { length: Int.max_value() }], 2) fails :too_many_windows
+
+  index = Index.new([Source { length: 1 }], Int.max_value())
+  expect index.nth_padded(0)
+    == Window { source: 0, offset: 0, size: 1, pad_before: Int.max_value() - 1 }
+}

@@ -57,3 +57,29 @@ pub fn short_sources(sources: [Source], size: Int) -> List<ShortSource> {
 
   found
 }
+
+// For each stretch, slides a window from where it first touches it to where it last does.
+pub fn padded_windows(sources: [Source], size: Int) -> List<Window> {
+  var windows = List<Window>()
+  for number, source in sources {
+    for first in 0..source.length {
+      if not is_usable(source, first) or is_usable(source, first - 1) { continue }
+      var end = first
+      while is_usable(source, end) { end += 1 }
+
+      for start in (first - size + 1)..end {
+        slots = List.filled_by(size, step => start + step)
+        pad_before = slots.count(slot => slot < first)
+        windows.push(Window {
+          source: number,
+          offset: start + pad_before,
+          size: slots.count(slot => first <= slot < end),
+          pad_before,
+          pad_after: slots.count(slot => slot >= end),
+        })
+      }
+    }
+  }
+
+  windows
+}

@@ -1,0 +1,46 @@
+import random
+import random_windows { Index, NothingToDraw, Source, Window }
+import ./model { Sketch, WindowSize, span }
+
+fn all_padded(index: Index) -> List<Window> {
+  List.filled_by(index.padded_count(), n => index.nth_padded(n))
+}
+
+// Cuts a window out of a text as a caller would, with dots for the padding.
+fn cut(text: Str, window: Window) -> Text {
+  ".".repeat(window.pad_before)
+    + text[window.offset..window.offset + window.size]
+    + ".".repeat(window.pad_after)
+}
+
+test "a window hangs over the ends of a stretch, and never reaches the next" {
+  index = Index.new([Source { length: 6, unusable: [span(4, 5)] }], 3)
+  expect all_padded(index).map(window => cut("abcd#e", window)).join(" ")
+    == "..a .ab abc bcd cd. d.. ..e .e. e.."
+}
+
+test "the padded windows are the model's" (sketches: List<Sketch>, size: WindowSize) {
+  sources = model.sources_from(sketches)
+  expect all_padded(Index.new(sources, size)) == model.padded_windows(sources, size)
+}
+
+test "each usable position is covered about as often as the others" {
+  index = Index.new([Source { length: 6, unusable: [span(4, 5)] }, Source { length: 4 }], 3)
+  var rng = random.new(1), counts = Map<(Int, Int), Int>()
+  for _ in 0..10_000 {
+    window = index.draw(:by_position, edit rng)
+    for step in 0..window.size { counts.increment((window.source, window.offset + step)) }
+  }
+
+  // Each position is in 3 of the 15 windows, and its count's standard deviation is 40.
+  expect counts.size == 9 and not counts.has((0, 4))
+  expect counts.all((_, count) => 1850 < count < 2150)
+}
+
+test "a draw fails only if nothing is usable" {
+  var rng = random.new(1)
+  expect Index.new([Source { length: 1 }], 5).draw(:by_position, edit rng).size == 1
+
+  blocked = Index.new([Source { length: 9, unusable: [span(0, 9)] }], 5)
+  expect blocked.draw(:by_position, edit rng) fails NothingToDraw { sampling: :by_position }
+}
