@@ -9,7 +9,7 @@
 
 pub module
 
-part sampling/by_start, sampling/by_position, sampling/short_sources
+part sampling/by_start, sampling/by_position, sampling/around_events, sampling/short_sources
 
 import random { Rng }
 import ./core/layout { Layout }
@@ -21,8 +21,9 @@ pub type Source = sources.Source
 pub type Flaw = sources.Flaw
 
 pub type Sampling =
-  | by_start     // Every legal start is equally likely.
+  | by_start  // Every legal start is equally likely.
   | by_position  // Every usable position is equally likely to be covered, which takes padding.
+  | around_event(EventId)  // Every legal start around this event is equally likely.
 
 // An excerpt is `pad_before` blanks, the source's `size` positions from `offset` on, and then
 // `pad_after` blanks. The three add up to the window size, and only :by_position has blanks.
@@ -32,6 +33,7 @@ pub data Window {
   size: Int,
   pad_before: Int = 0,
   pad_after: Int = 0,
+  event: Int? = none,  // This is which of the source's events it was drawn around.
 }
 
 pub fn Window.covers(self, source: Int, position: Int) -> Bool {
@@ -58,6 +60,7 @@ NothingToDraw is Shown {
     match @sampling {
       :by_start => "no source has room for a window"
       :by_position => "no source has a usable position"
+      :around_event(id) => "source {id.source} has no event {id.event} with a window around it"
     }
   }
 }
@@ -107,6 +110,7 @@ pub fn Index.draw(self, sampling: Sampling, edit rng: Rng) -> Window fails Nothi
         match sampling {
           :by_start => count == @start_count() and result == @nth_start(n)
           :by_position => count == @padded_count() and result == @nth_padded(n)
+          :around_event(id) => count == @starts_around(id).size() and result == @nth_around(id, n)
         }
       }
   }
@@ -115,6 +119,7 @@ pub fn Index.draw(self, sampling: Sampling, edit rng: Rng) -> Window fails Nothi
   match sampling {
     :by_start => @nth_start(rng.below(@start_count()))
     :by_position => @nth_padded(rng.below(@padded_count()))
+    :around_event(id) => @nth_around(id, rng.below(@starts_around(id).size()))
   }
 }
 
@@ -123,6 +128,7 @@ pub fn Index.is_empty(self, sampling: Sampling) -> Bool {
   match sampling {
     :by_start => @start_count() == 0
     :by_position => @padded_count() == 0
+    :around_event(id) => @starts_around(id).size() == 0
   }
 }
 

@@ -27,6 +27,14 @@ fn Index.starts_before(self, source: Int, offset: Int) -> Int {
   first + min(offset - stretch.span.start, @starts.bounds[block + 1] - first)
 }
 
+// Returns the numbers of a source's legal starts from `first` to `last`, including both.
+fn Index.starts_between(self, source: Int, first: Int, last: Int) -> Span {
+  require first <= last < Int.max_value()
+  claim 0 <= result.start <= result.end <= @start_count()
+
+  Span { start: @starts_before(source, first), end: @starts_before(source, last + 1) }
+}
+
 // No start has two numbers.
 pub proof fn starts_are_distinct(index: Index, m: Int, n: Int) {
   require 0 <= m < n < index.start_count()
@@ -34,6 +42,15 @@ pub proof fn starts_are_distinct(index: Index, m: Int, n: Int) {
   spec a = index.nth_start(m)
   spec b = index.nth_start(n)
   claim a.source < b.source or (a.source == b.source and a.offset < b.offset)
+}
+
+// The starts that `starts_before` counts are the ones that come before that place.
+pub proof fn starts_are_counted(index: Index, source: Int, offset: Int, n: Int) {
+  require 0 <= n < index.start_count()
+
+  spec window = index.nth_start(n)
+  claim (n < index.starts_before(source, offset))
+    == (window.source < source or (window.source == source and window.offset < offset))
 }
 
 // Every legal start has a number.

@@ -1,14 +1,14 @@
 // A slow, plain version of the package, written from the spec. It looks at every position, and
 // calls none of the package's functions.
 
-import random_windows { ShortSource, Source, Span, Window }
+import random_windows { EventId, ShortSource, Source, Span, Window }
 
 pub fn span(start: Int, end: Int) -> Span { Span { start, end } }
 
 // Generated sources are small, so that their spans often touch and overlap.
 pub type Length = Int where 0 <= it <= 24
 pub type WindowSize = Int where 1 <= it <= 9
-pub data Sketch { length: Length, unusable: List<(Length, Length)> }
+pub data Sketch { length: Length, unusable: List<(Length, Length)>, events: List<(Length, Length)> }
 
 pub fn sources_from(sketches: [Sketch]) -> List<Source> {
   sketches.map(sketch => {
@@ -18,7 +18,12 @@ pub fn sources_from(sketches: [Sketch]) -> List<Source> {
       span(start, min(start + size % 5, length))
     })
 
-    Source { length, unusable }
+    events = sketch.events.first_items(if length == 0 { 0 } else { 5 }).map(((at, size)) => {
+      start = at % length
+      span(start, min(start + 1 + size % 12, length))
+    })
+
+    Source { length, unusable, events }
   })
 }
 
@@ -82,4 +87,29 @@ pub fn padded_windows(sources: [Source], size: Int) -> List<Window> {
   }
 
   windows
+}
+
+pub fn event_ids(sources: [Source]) -> List<EventId> {
+  var ids = List<EventId>()
+  for number, source in sources {
+    for event in 0..source.events.size { ids.push(EventId { source: number, event }) }
+  }
+
+  ids
+}
+
+// The legal windows that have as much of an event as a window could hold.
+pub fn windows_around(sources: [Source], size: Int, id: EventId) -> List<Window> {
+  event = sources[id.source].events[id.event]
+  positions = List.filled_by(event.end - event.start, step => event.start + step)
+  legal_windows(sources, size)
+    .filter(
+      window => positions.count(each => covers(window, id.source, each))
+        == min(size, positions.size)
+    )
+    .map(window => Window { ..window, event: id.event })
+}
+
+pub fn covers(window: Window, source: Int, position: Int) -> Bool {
+  window.source == source and window.offset <= position < window.offset + window.size
 }

@@ -1,0 +1,46 @@
+// Drawing around events. A window is around an event if it holds all of it, or lies inside one
+// that's too long for that. Only legal starts are used, so there's never any padding.
+
+part of random_windows
+
+// Names `sources[source].events[event]`.
+pub data EventId { source: Int, event: Int }
+
+// Returns the numbers of the legal starts around an event. There are none if there's no such event.
+pub fn Index.starts_around(self, id: EventId) -> Span {
+  claim 0 <= result.start <= result.end <= @start_count()
+
+  event = @event(id) else return Span { start: 0, end: 0 }
+  ending_together = event.end - @window_size
+  @starts_between(id.source, min(event.start, ending_together), max(event.start, ending_together))
+}
+
+fn Index.event(self, id: EventId) -> Span? {
+  source = try @layout.sources.get(id.source)
+  try source.events.get(id.event)
+}
+
+fn Index.nth_around(self, id: EventId, n: Int) -> Window {
+  require 0 <= n < @starts_around(id).size()
+  claim @is_around(id, result.source, result.offset) and result.event == id.event
+
+  Window { ..@nth_start(@starts_around(id).start + n), event: id.event }
+}
+
+// Whether the event exists, and the window from this offset holds it or lies inside it.
+pub spec fn Index.is_around(self, id: EventId, source: Int, offset: Int) -> Bool {
+  spec end = offset + @window_size
+  source == id.source
+    and 0 <= source < @layout.sources.size
+    and @layout.sources[source].events.get(id.event) is some(event)
+    and ((offset <= event.start and event.end <= end)
+      or (event.start <= offset and end <= event.end))
+}
+
+// `starts_around` has the legal starts that are around the event, and no others.
+pub proof fn starts_around_are_right(index: Index, id: EventId, n: Int) {
+  require 0 <= n < index.start_count()
+
+  spec window = index.nth_start(n)
+  claim index.starts_around(id).has(n) == index.is_around(id, window.source, window.offset)
+}
