@@ -24,6 +24,7 @@ pub type Sampling =
   | by_start  // Every legal start is equally likely.
   | by_position  // Every usable position is equally likely to be covered, which takes padding.
   | around_event(EventId)  // Every legal start around this event is equally likely.
+  | around_any_event  // The same, for an event that's chosen evenly among those that have a window.
 
 // An excerpt is `pad_before` blanks, the source's `size` positions from `offset` on, and then
 // `pad_after` blanks. The three add up to the window size, and only :by_position has blanks.
@@ -61,11 +62,18 @@ NothingToDraw is Shown {
       :by_start => "no source has room for a window"
       :by_position => "no source has a usable position"
       :around_event(id) => "source {id.source} has no event {id.event} with a window around it"
+      :around_any_event => "no event has a window around it"
     }
   }
 }
 
-pub type Index { pub readonly window_size: Int, layout: Layout, starts: Tickets, padded: Tickets }
+pub type Index {
+  pub readonly window_size: Int,
+  layout: Layout,
+  starts: Tickets,
+  padded: Tickets,
+  targets: List<EventId>,  // These are the events that have a window around them.
+}
   claim @window_size >= 1
   claim @starts.are_for(@layout.stretches, 1 - @window_size)
   claim @padded.are_for(@layout.stretches, @window_size - 1)
@@ -75,6 +83,7 @@ pub fn Index.new(take sources: List<Source>, window_size: Int) -> Index fails In
     result.sources() == old sources and result.window_size == window_size
   }
 
+  claim if succeeds { result.targets == result.reachable_events() }
   claim (fails :bad_window_size(_)) == (window_size < 1)
   claim if window_size >= 1 {
     (fails :bad_source(_, _)) == any source in old sources { not source.is_valid() }
@@ -88,7 +97,9 @@ pub fn Index.new(take sources: List<Source>, window_size: Int) -> Index fails In
   layout = Layout.new(sources)
   starts = Tickets.of(layout.stretches, 1 - window_size) else fail :too_many_windows
   padded = Tickets.of(layout.stretches, window_size - 1) else fail :too_many_windows
-  Index { window_size, layout, starts, padded }
+  var index = Index { window_size, layout, starts, padded, targets: [] }
+  index.targets = index.reachable_events()
+  index
 }
 
 // The sources, as they were given.
@@ -104,14 +115,26 @@ pub fn Index.draw(self, sampling: Sampling, edit rng: Rng) -> Window fails Nothi
   claim fails == @is_empty(sampling)
 
   // The generator chooses once among all the windows, and its answer is used as it is.
-  claim if succeeds {
+  claim if succeeds and sampling is not :around_any_event {
     Rng.below.calls.size == 1
       and any Rng.below(_, count) returned n {
         match sampling {
           :by_start => count == @start_count() and result == @nth_start(n)
           :by_position => count == @padded_count() and result == @nth_padded(n)
           :around_event(id) => count == @starts_around(id).size() and result == @nth_around(id, n)
+          :around_any_event => false
         }
+      }
+  }
+
+  // Or it chooses once among the events, and then once among that event's windows.
+  claim if succeeds and sampling is :around_any_event {
+    Rng.below.calls.size == 2
+      and any Rng.below(_, events) returned chosen {
+        events == @targets.size
+          and last Rng.below(_, count) returned n
+          and count == @starts_around(@targets[chosen]).size()
+          and result == @nth_around(@targets[chosen], n)
       }
   }
 
@@ -119,7 +142,8 @@ pub fn Index.draw(self, sampling: Sampling, edit rng: Rng) -> Window fails Nothi
   match sampling {
     :by_start => @nth_start(rng.below(@start_count()))
     :by_position => @nth_padded(rng.below(@padded_count()))
-    :around_event(id) => @nth_around(id, rng.below(@starts_around(id).size()))
+    :around_event(id) => @draw_around(id, edit rng)
+    :around_any_event => @draw_around(@targets[rng.below(@targets.size)], edit rng)
   }
 }
 
@@ -129,6 +153,7 @@ pub fn Index.is_empty(self, sampling: Sampling) -> Bool {
     :by_start => @start_count() == 0
     :by_position => @padded_count() == 0
     :around_event(id) => @starts_around(id).size() == 0
+    :around_any_event => @targets.is_empty()
   }
 }
 

@@ -15,9 +15,54 @@ pub fn Index.starts_around(self, id: EventId) -> Span {
   @starts_between(id.source, min(event.start, ending_together), max(event.start, ending_together))
 }
 
+// Lists the events that have no window around them, in order. Such an event has unusable positions,
+// or is in a stretch that's too short, and is never drawn.
+pub fn Index.unreachable_events(self) -> List<EventId> {
+  claim every id: EventId {
+    result.has(id) == (@has_event(id) and @starts_around(id).size() == 0)
+  }
+
+  @event_ids().filter(id => @starts_around(id).size() == 0)
+}
+
+fn Index.reachable_events(self) -> List<EventId> {
+  claim every id: EventId { result.has(id) == (@starts_around(id).size() > 0) }
+  claim has_no_repeats(result)
+
+  @event_ids().filter(id => @starts_around(id).size() > 0)
+}
+
+fn Index.event_ids(self) -> List<EventId> {
+  claim every id: EventId { result.has(id) == @has_event(id) }
+  claim has_no_repeats(result)
+
+  var ids = List<EventId>()
+  for number, source in @layout.sources {
+    invariant every id: EventId { ids.has(id) == (@has_event(id) and id.source < number) }
+    invariant has_no_repeats(ids)
+
+    for event in 0..source.events.size {
+      invariant every id: EventId {
+        ids.has(id)
+          == (@has_event(id) and (id.source < number or (id.source == number and id.event < event)))
+      }
+
+      invariant has_no_repeats(ids)
+
+      ids.push(EventId { source: number, event })
+    }
+  }
+
+  ids
+}
+
 fn Index.event(self, id: EventId) -> Span? {
   source = try @layout.sources.get(id.source)
   try source.events.get(id.event)
+}
+
+fn Index.draw_around(self, id: EventId, edit rng: Rng) -> Window {
+  @nth_around(id, rng.below(@starts_around(id).size()))
 }
 
 fn Index.nth_around(self, id: EventId, n: Int) -> Window {
@@ -27,11 +72,21 @@ fn Index.nth_around(self, id: EventId, n: Int) -> Window {
   Window { ..@nth_start(@starts_around(id).start + n), event: id.event }
 }
 
+pub spec fn Index.has_event(self, id: EventId) -> Bool {
+  0 <= id.source < @layout.sources.size and 0 <= id.event < @layout.sources[id.source].events.size
+}
+
+spec fn has_no_repeats(ids: [EventId]) -> Bool {
+  every j in 0..ids.size {
+    every i in 0..j { ids[i] != ids[j] }
+  }
+}
+
 // Whether the event exists, and the window from this offset holds it or lies inside it.
 pub spec fn Index.is_around(self, id: EventId, source: Int, offset: Int) -> Bool {
   spec end = offset + @window_size
   source == id.source
-    and 0 <= source < @layout.sources.size
+    and @has_event(id)
     and @layout.sources[source].events.get(id.event) is some(event)
     and ((offset <= event.start and event.end <= end)
       or (event.start <= offset and end <= event.end))

@@ -54,3 +54,30 @@ test "the windows around each event are the model's" (sketches: List<Sketch>, si
     if not expected.is_empty() { expect expected.has(index.draw(:around_event(id), edit rng)) }
   }
 }
+
+test "an event with one window is drawn as often as an event with four" {
+  index = index_with([Span.at(0), Span.at(10), Span.at(5)])
+  var rng = random.new(1), counts = Map<(Int?, Int), Int>()
+  for _ in 0..8000 {
+    window = index.draw(:around_any_event, edit rng)
+    counts.increment((window.event, window.offset))
+  }
+
+  // The counts' standard deviations are 45 and 30.
+  expect counts.size == 5 and 3830 < (counts.get((0, 0)) else 0) < 4170
+  expect [2, 3, 4, 5].all(offset => 890 < (counts.get((2, offset)) else 0) < 1110)
+}
+
+test "events with no window are reported, and never drawn" {
+  var rng = random.new(1)
+  index = index_with([Span.at(10), span(9, 12)])
+  expect index.unreachable_events() == [first_event, EventId { source: 0, event: 1 }]
+  expect index.draw(:around_any_event, edit rng) fails NothingToDraw { sampling: :around_any_event }
+}
+
+test "the unreachable events are the model's" (sketches: List<Sketch>, size: WindowSize) {
+  sources = model.sources_from(sketches.first_items(4))
+  expected =
+    model.event_ids(sources).filter(id => model.windows_around(sources, size, id).is_empty())
+  expect Index.new(sources, size).unreachable_events() == expected
+}
