@@ -9,9 +9,15 @@
 
 pub module
 
-part sampling/by_start, sampling/by_position, sampling/around_events, sampling/short_sources
+part sampling/by_start
+part sampling/by_position
+part sampling/around_events
+part sampling/coverage
+part sampling/short_sources
 
 import random { Rng }
+import ./core/chance as chances
+import ./core/event_spans { EventSpans }
 import ./core/layout { Layout }
 import ./core/source as sources
 import ./core/tickets { Tickets }
@@ -19,6 +25,7 @@ import ./core/tickets { Tickets }
 pub type Span = sources.Span
 pub type Source = sources.Source
 pub type Flaw = sources.Flaw
+pub type Chance = chances.Chance
 
 pub type Sampling =
   | by_start  // Every legal start is equally likely.
@@ -73,6 +80,7 @@ pub type Index {
   starts: Tickets,
   padded: Tickets,
   targets: List<EventId>,  // These are the events that have a window around them.
+  target_starts: EventSpans,
 }
   claim @window_size >= 1
   claim @starts.are_for(@layout.stretches, 1 - @window_size)
@@ -97,8 +105,17 @@ pub fn Index.new(take sources: List<Source>, window_size: Int) -> Index fails In
   layout = Layout.new(sources)
   starts = Tickets.of(layout.stretches, 1 - window_size) else fail :too_many_windows
   padded = Tickets.of(layout.stretches, window_size - 1) else fail :too_many_windows
-  var index = Index { window_size, layout, starts, padded, targets: [] }
+  var index = Index {
+    window_size,
+    layout,
+    starts,
+    padded,
+    targets: [],
+    target_starts: EventSpans.of([]),
+  }
+
   index.targets = index.reachable_events()
+  index.target_starts = EventSpans.of(index.targets.map(id => index.starts_around(id)))
   index
 }
 

@@ -10,6 +10,16 @@ pub fn Span.size(self) -> Int { @end - @start }
 
 pub fn Span.has(self, position: Int) -> Bool { @start <= position < @end }
 
+// Counts the positions that are in both spans.
+pub fn Span.overlap(self, other: Span) -> Int {
+  claim result == range_list(@start, @end).count(position => other.start <= position < other.end)
+
+  proof count_inside(@start, @end, other)
+  start = max(@start, other.start)
+  end = min(@end, other.end)
+  if start < end { end - start } else { 0 }
+}
+
 Span is Shown {
   fn text(self) -> Text { "{@start}..{@end}" }
 }
@@ -109,4 +119,12 @@ pub fn Source.usable_stretches(self) -> List<Span> {
 
   if start < @length { stretches.push(Span { start, end: @length }) }
   stretches
+}
+
+proof fn count_inside(start: Int, end: Int, span: Span) {
+  decreases max(end - start, 0)
+  claim range_list(start, end).count(position => span.start <= position < span.end)
+    == max(min(end, span.end) - max(start, span.start), 0)
+
+  if start < end { count_inside(start, end - 1, span) }
 }

@@ -1,7 +1,7 @@
 // A slow, plain version of the package, written from the spec. It looks at every position, and
 // calls none of the package's functions.
 
-import random_windows { EventId, ShortSource, Source, Span, Window }
+import random_windows { EventId, Sampling, ShortSource, Source, Span, Window }
 
 pub fn span(start: Int, end: Int) -> Span { Span { start, end } }
 
@@ -112,4 +112,27 @@ pub fn windows_around(sources: [Source], size: Int, id: EventId) -> List<Window>
 
 pub fn covers(window: Window, source: Int, position: Int) -> Bool {
   window.source == source and window.offset <= position < window.offset + window.size
+}
+
+// Lists what a draw can give. It picks one of the groups evenly, and then one of that group's
+// windows.
+pub fn outcomes(sources: [Source], size: Int, sampling: Sampling) -> List<List<Window>> {
+  groups: List<List<Window>> = match sampling {
+    :by_start => [legal_windows(sources, size)]
+    :by_position => [padded_windows(sources, size)]
+    :around_event(id) => [windows_around(sources, size, id)]
+    :around_any_event => event_ids(sources).map(id => windows_around(sources, size, id))
+  }
+
+  groups.filter(group => not group.is_empty())
+}
+
+// Returns a numerator and a denominator.
+pub fn chance(groups: [List<Window>], source: Int, position: Int) -> (Int, Int) {
+  var whole = 1
+  for group in groups { whole = whole / whole.gcd(group.size) * group.size }
+  hits = groups.sum(
+    group => group.count(window => covers(window, source, position)) * (whole / group.size)
+  )
+  (hits, whole * groups.size)
 }

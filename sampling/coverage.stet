@@ -1,0 +1,63 @@
+// The exact chance that one draw covers a position.
+
+part of random_windows
+
+pub data NoSuchPosition { source: Int, position: Int }
+
+NoSuchPosition is Shown {
+  fn text(self) -> Text { "there's no position {@position} in source {@source}" }
+}
+
+// Returns the chance that one `draw` with this sampling covers a position. Padding covers nothing.
+pub fn Index.chance(self, sampling: Sampling, source: Int, position: Int) -> Chance
+    fails NoSuchPosition | NothingToDraw {
+  claim fails == (not @has_position(source, position) or @is_empty(sampling))
+
+  // It's the share of the windows that cover the position.
+  claim if succeeds {
+    match sampling {
+      :by_start => result.equals(@starts_covering(source, position).size(), @start_count())
+      :by_position => result.equals(
+        if @is_clear(source, position, 1) { @window_size } else { 0 },
+        @padded_count(),
+      )
+      :around_event(id) => {
+        spec around = @starts_around(id)
+        result.equals(around.overlap(@starts_covering(source, position)), around.size())
+      }
+      :around_any_event => true
+    }
+  }
+
+  if not @has_position(source, position) { fail NoSuchPosition { source, position } }
+  if @is_empty(sampling) { fail NothingToDraw { sampling } }
+  match sampling {
+    :by_start => Chance.of(@starts_covering(source, position).size(), @start_count())
+    :by_position => Chance.of(@padded_covering(source, position).size(), @padded_count())
+    :around_event(id) => {
+      around = @starts_around(id)
+      Chance.of(around.overlap(@starts_covering(source, position)), around.size())
+    }
+    :around_any_event =>
+      chances.mean(@target_starts.shares_in(@starts_covering(source, position)), @targets.size)
+  }
+}
+
+fn Index.has_position(self, source: Int, position: Int) -> Bool {
+  @layout.sources.get(source) is some(found) and 0 <= position < found.length
+}
+
+// Returns the numbers of the legal starts whose windows cover a position.
+fn Index.starts_covering(self, source: Int, position: Int) -> Span {
+  require @has_position(source, position)
+
+  @starts_between(source, position - (@window_size - 1), position)
+}
+
+// Those starts' windows cover the position, and no others do.
+pub proof fn starts_covering_are_right(index: Index, source: Int, position: Int, n: Int) {
+  require index.has_position(source, position) and 0 <= n < index.start_count()
+
+  claim index.starts_covering(source, position).has(n)
+    == index.nth_start(n).covers(source, position)
+}

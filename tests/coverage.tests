@@ -1,0 +1,75 @@
+import random
+import random_windows {
+  Chance, EventId, Index, NoSuchPosition, NothingToDraw, Sampling, Source, Span,
+}
+import ./model { Sketch, WindowSize }
+
+fn example() -> Index {
+  Index.new([Source { length: 8, unusable: [Span.at(6)], events: [Span.at(0), Span.at(2)] }], 3)
+}
+
+fn chances(sampling: Sampling) -> Text {
+  index = example()
+  List.filled_by(8, position => "{index.chance(sampling, 0, position)}").join(" ")
+}
+
+test "drawing by start neglects the edges, and padding corrects that" {
+  expect chances(:by_start) == "1/4 1/2 3/4 3/4 1/2 1/4 0/1 0/1"
+  expect chances(:by_position) == "3/11 3/11 3/11 3/11 3/11 3/11 0/1 3/11"
+}
+
+test "the chances around any event are the mean of those around each" {
+  expect chances(:around_event(EventId { source: 0, event: 0 }))
+    == "1/1 1/1 1/1 0/1 0/1 0/1 0/1 0/1"
+  expect chances(:around_event(EventId { source: 0, event: 1 }))
+    == "1/3 2/3 1/1 2/3 1/3 0/1 0/1 0/1"
+  expect chances(:around_any_event) == "2/3 5/6 1/1 1/3 1/6 0/1 0/1 0/1"
+}
+
+// The event at k has k + 1 windows, and one of them covers position 0.
+test "a chance stays exact when it outgrows an Int" {
+  index = Index.new([Source { length: 1000, events: List.filled_by(100, k => Span.at(k)) }], 100)
+  chance = index.chance(:around_any_event, 0, 0)
+  expect "{chance.numerator}" == "14466636279520351160221518043104131447711"
+  expect "{chance.denominator}" == "278881500918849908658135235741249214227200"
+  expect chance.to_float() == 0.0518737751763962
+}
+
+test "a position that doesn't exist is refused" {
+  (source, position) = each((0, -1), (0, 8), (1, 0), (-1, 0), (0, Int.max_value()))
+  expect example().chance(:by_start, source, position) fails NoSuchPosition { .. }
+}
+
+test "every position's chance is the model's" (sketches: List<Sketch>, size: WindowSize) {
+  sources = model.sources_from(sketches.first_items(3))
+  index = Index.new(sources, size)
+  var samplings: List<Sampling> = [:by_start, :by_position, :around_any_event]
+  for id in model.event_ids(sources) { samplings.push(:around_event(id)) }
+
+  for sampling in samplings {
+    groups = model.outcomes(sources, size, sampling)
+    for number, source in sources {
+      for position in 0..source.length {
+        if groups.is_empty() {
+          expect index.chance(sampling, number, position) fails NothingToDraw { .. }
+        } else {
+          (hits, total) = model.chance(groups, number, position)
+          expect index.chance(sampling, number, position) == Chance.of(hits, total)
+        }
+      }
+    }
+  }
+}
+
+test "real draws cover each position as often as its chance says" {
+  sampling: Sampling = each(:by_start, :by_position, :around_any_event)
+  index = example()
+  var rng = random.new(1)
+  windows = List.filled_by(10_000, _ => index.draw(sampling, edit rng))
+  for position in 0..8 {
+    seen = F64(windows.count(window => window.covers(0, position))) / 10_000.0
+
+    // The standard deviation is at most 0.005.
+    expect (seen - index.chance(sampling, 0, position).to_float()).abs() < 0.02
+  }
+}
