@@ -1,0 +1,82 @@
+// Runs the package on a large archive, and logs how long each part takes.
+
+import random
+import random_windows { Chance, Index, Sampling, Source, Span, Window }
+
+const source_count = 100_000
+const hour = 3600 * 48_000
+const window_size = 48_000
+
+// Most are up to ten hours of sound, with 20 dropouts and 10 events. Every hundredth is too short.
+fn archive() -> List<Source> {
+  var rng = random.new(1)
+  List.filled_by(source_count, number => {
+    if number % 100 == 0 { return Source { length: window_size - 1 } }
+    length = rng.between(hour, 10 * hour)
+    unusable = List.filled_by(20, _ => random_span(edit rng, length, 100 * window_size))
+    events = List.filled_by(10, _ => random_span(edit rng, length, 2 * window_size))
+    Source { length, unusable, events }
+  })
+}
+
+fn random_span(edit rng: random.Rng, length: Int, longest: Int) -> Span {
+  start = rng.below(length - longest)
+  Span { start, end: start + rng.between(1, longest) }
+}
+
+fn is_safe(source: Source, window: Window) -> Bool {
+  end = window.offset + window.size
+  0 <= window.offset < end <= source.length
+    and window.pad_before + window.size + window.pad_after == window_size
+    and source.unusable.all(bad => bad.end <= window.offset or end <= bad.start)
+}
+
+fn check_draws(index: Index, name: Str, sampling: Sampling) {
+  var rng = random.new(2), started = Clock.monotonic()
+  windows = List.filled_by(1_000_000, _ => index.draw(sampling, edit rng))
+  log_time("a million draws {name}", started)
+  if not windows.all(window => is_safe(index.sources()[window.source], window)) {
+    panic("a window is unsafe")
+  }
+
+  started = Clock.monotonic()
+  for window in windows[..100_000] {
+    chance = index.chance(sampling, window.source, window.offset)
+    if chance.numerator.is_zero() { panic("a position was drawn that has no chance") }
+  }
+
+  log_time("100,000 chances {name}", started)
+}
+
+// This is the hardest sum, since each event has a different number of windows.
+fn check_crowded_edge() {
+  events = List.filled_by(window_size, position => Span.at(position))
+  index = Index.new([Source { length: hour, events }], window_size)
+  started = Clock.monotonic()
+  chance = index.chance(:around_any_event, 0, 0)
+  log_time("one chance under {window_size} events", started)
+
+  expected = List.filled_by(window_size, k => 1.0 / F64(k + 1)).sum() / F64(window_size)
+  if (chance.to_float() / expected - 1.0).abs() > 1e-9 { panic("the crowded chance is wrong") }
+}
+
+fn log_time(what: Str, started: MonotonicTime) {
+  Log.line("{what}: {(Clock.monotonic() - started).ms()} ms")
+}
+
+fn main() {
+  sources = archive()
+  var started = Clock.monotonic()
+  index = Index.new(sources, window_size)
+  log_time("indexing", started)
+
+  started = Clock.monotonic()
+  if index.short_sources().size != source_count / 100 { panic("the short sources are miscounted") }
+  if index.unreachable_events().is_empty() { panic("some events should be in dropouts") }
+  log_time("both reports", started)
+
+  check_draws(index, "by start", :by_start)
+  check_draws(index, "by position", :by_position)
+  check_draws(index, "around events", :around_any_event)
+  check_crowded_edge()
+}
