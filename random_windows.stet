@@ -9,6 +9,9 @@
 
 pub module
 
+// The claims are about calls that return, so this shows that no size or position can overflow.
+must only panic explicitly
+
 part sampling/by_start
 part sampling/by_position
 part sampling/around_events
@@ -45,7 +48,7 @@ pub data Window {
 }
 
 pub fn Window.covers(self, source: Int, position: Int) -> Bool {
-  @source == source and position >= @offset and position - @offset < @size
+  @source == source and @offset <= position < i128(@offset) + @size
 }
 
 // Why an index couldn't be made.
@@ -85,6 +88,8 @@ pub type Index {
   claim @window_size >= 1
   claim @starts.are_for(@layout.stretches, 1 - @window_size)
   claim @padded.are_for(@layout.stretches, @window_size - 1)
+  claim every id in @targets { @starts_around(id).size() > 0 }
+  claim @target_starts.spans.size == @targets.size
 
 pub fn Index.new(take sources: List<Source>, window_size: Int) -> Index fails InvalidInput {
   claim if succeeds {
@@ -105,7 +110,9 @@ pub fn Index.new(take sources: List<Source>, window_size: Int) -> Index fails In
   layout = Layout.new(sources)
   starts = Tickets.of(layout.stretches, 1 - window_size) else fail :too_many_windows
   padded = Tickets.of(layout.stretches, window_size - 1) else fail :too_many_windows
-  var index = Index {
+
+  // The events' windows are found among the legal starts, so those are indexed first.
+  index = Index {
     window_size,
     layout,
     starts,
@@ -114,9 +121,9 @@ pub fn Index.new(take sources: List<Source>, window_size: Int) -> Index fails In
     target_starts: EventSpans.of([]),
   }
 
-  index.targets = index.reachable_events()
-  index.target_starts = EventSpans.of(index.targets.map(id => index.starts_around(id)))
-  index
+  targets = index.reachable_events()
+  target_starts = EventSpans.of(targets.map(id => index.starts_around(id)))
+  Index { ..index, targets, target_starts }
 }
 
 // The sources, as they were given.

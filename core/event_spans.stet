@@ -4,9 +4,14 @@ import ./chance { Share }
 import ./source { Span }
 
 // The spans are sorted by start, and reach[i] is the furthest end among the first i + 1 of them.
-pub type EventSpans { spans: List<Span>, reach: List<Int> }
+pub type EventSpans { pub readonly spans: List<Span>, reach: List<Int> }
+  claim @reach.size == @spans.size
+  claim every span in @spans { 0 <= span.start < span.end }
 
 pub fn EventSpans.of(take spans: List<Span>) -> EventSpans {
+  proved require every span in spans { 0 <= span.start < span.end }
+  claim is_permutation(result.spans, old spans)
+
   spans.sort_by_int(span => span.start)
 
   var reach = List<Int>(), furthest = 0

@@ -4,14 +4,23 @@
 pub data Span { start: Int, end: Int }
 
 // The span of just one position.
-pub fn Span.at(position: Int) -> Span { Span { start: position, end: position + 1 } }
+pub fn Span.at(position: Int) -> Span {
+  require position < Int.max_value()
 
-pub fn Span.size(self) -> Int { @end - @start }
+  Span { start: position, end: position + 1 }
+}
+
+pub fn Span.size(self) -> Int {
+  require 0 <= @start <= @end
+
+  @end - @start
+}
 
 pub fn Span.has(self, position: Int) -> Bool { @start <= position < @end }
 
 // Counts the positions that are in both spans.
 pub fn Span.overlap(self, other: Span) -> Int {
+  require @start >= 0
   claim result == range_list(@start, @end).count(position => other.start <= position < other.end)
 
   proof count_inside(@start, @end, other)

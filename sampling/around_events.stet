@@ -62,11 +62,13 @@ fn Index.event(self, id: EventId) -> Span? {
 }
 
 fn Index.draw_around(self, id: EventId, edit rng: Rng) -> Window {
+  proved require @starts_around(id).size() > 0
+
   @nth_around(id, rng.below(@starts_around(id).size()))
 }
 
 fn Index.nth_around(self, id: EventId, n: Int) -> Window {
-  require 0 <= n < @starts_around(id).size()
+  proved require 0 <= n < @starts_around(id).size()
   claim @is_around(id, result.source, result.offset) and result.event == id.event
 
   Window { ..@nth_start(@starts_around(id).start + n), event: id.event }
