@@ -102,6 +102,11 @@ pub fn Index.new(take sources: List<Source>, window_size: Int) -> Index fails In
     (fails :bad_source(_, _)) == any source in old sources { not source.is_valid() }
   }
 
+  // Only an astronomical archive has too many windows.
+  claim if fails :too_many_windows {
+    (old sources).sum(source => source.length) * window_size > Int.max_value()
+  }
+
   if window_size < 1 { fail :bad_window_size(window_size) }
   for number, source in sources {
     if source.flaw() is some(flaw) { fail :bad_source(number, flaw) }

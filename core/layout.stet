@@ -15,6 +15,7 @@ pub type Layout { pub readonly sources: List<Source>, pub readonly stretches: Li
 pub fn Layout.new(take sources: List<Source>) -> Layout {
   proved require every source in sources { source.is_valid() }
   claim result.sources == old sources
+  claim usable_total(result.stretches) <= (old sources).sum(source => source.length)
 
   var stretches = List<Stretch>()
   for number, source in sources {
@@ -23,6 +24,7 @@ pub fn Layout.new(take sources: List<Source>) -> Layout {
     }
 
     invariant are_in_order(stretches)
+    invariant usable_total(stretches) <= sources[..number].sum(each => each.length)
     invariant every done in 0..number { has_all_of(stretches, done, sources[done]) }
 
     stretches.append(source.usable_stretches().map(span => Stretch { source: number, span }))
@@ -59,6 +61,10 @@ pub fn Stretch.is_before(self, source: Int, position: Int) -> Bool {
 
 pub fn Stretch.has(self, source: Int, position: Int) -> Bool {
   @source == source and @span.has(position)
+}
+
+pub spec fn usable_total(stretches: [Stretch]) -> Int {
+  stretches.sum(stretch => stretch.span.end - stretch.span.start)
 }
 
 spec fn are_in_order(stretches: [Stretch]) -> Bool {

@@ -103,6 +103,8 @@ pub fn Source.usable_stretches(self) -> List<Span> {
     }
   }
 
+  claim result.sum(span => span.end - span.start) <= @length
+
   // An empty span marks nothing, so it mustn't split a stretch in two.
   var blocked = @unusable.filter(bad => bad.start < bad.end)
   blocked.sort_by_int(bad => bad.start)
@@ -110,6 +112,7 @@ pub fn Source.usable_stretches(self) -> List<Span> {
   var stretches = List<Span>(), start = 0
   for at, bad in blocked {
     invariant 0 <= start <= @length and not @is_usable(start - 1)
+    invariant stretches.sum(span => span.end - span.start) <= start
     invariant every i in 0..at { blocked[i].end <= start }
     invariant every span in stretches { @is_stretch(span) and span.end < start }
     invariant every j in 0..stretches.size {

@@ -2,7 +2,7 @@
 // stretch has a block of consecutive tickets, so an even choice of ticket is an even choice of
 // window.
 
-import ./layout { Stretch }
+import ./layout { Stretch, usable_total }
 
 // The block of the stretch at i runs from bounds[i] up to bounds[i + 1].
 pub type Tickets { pub readonly bounds: List<Int> }
@@ -18,6 +18,9 @@ pub fn Tickets.of(stretches: [Stretch], extra: Int) -> Tickets? {
   claim (result is none) == (stretches.sum(each => block_size(each, extra)) > Int.max_value())
   claim if result is some(tickets) { tickets.are_for(stretches, extra) }
 
+  claim if usable_total(stretches) * (max(extra, 0) + 1) <= Int.max_value() { result is not none }
+
+  proof blocks_are_bounded(stretches, extra)
   var bounds: List<Int> = [0], total = 0
   for at, stretch in stretches {
     invariant bounds.size == at + 1 and bounds[0] == 0 and bounds[at] == total
@@ -55,4 +58,12 @@ pub spec fn Tickets.are_for(self, stretches: [Stretch], extra: Int) -> Bool {
 
 spec fn block_size(stretch: Stretch, extra: Int) -> Int {
   max(stretch.span.end - stretch.span.start + extra, 0)
+}
+
+proof fn blocks_are_bounded(stretches: [Stretch], extra: Int) {
+  require every stretch in stretches { stretch.span.start < stretch.span.end }
+  claim stretches.sum(each => block_size(each, extra))
+    <= usable_total(stretches) * (max(extra, 0) + 1)
+
+  if stretches.size > 0 { blocks_are_bounded(stretches[..stretches.size - 1], extra) }
 }
