@@ -44,6 +44,9 @@ pub fn Index.chance(self, sampling: Sampling, source: Int, position: Int) -> Cha
 }
 
 fn Index.has_position(self, source: Int, position: Int) -> Bool {
+  claim result
+    == (0 <= source < @layout.sources.size and 0 <= position < @layout.sources[source].length)
+
   @layout.sources.get(source) is some(found) and 0 <= position < found.length
 }
 
