@@ -3,7 +3,7 @@
 ## Open questions about the spec
 - **Does padding also go beside an unusable stretch?** We say yes. The positions there are neglected just as those at a source's ends are, so nothing else would be even.
 - **Is a source with no room for a window left out of padded draws?** We say no, since "evenly by covered position" means every usable position. It's still reported.
-- **What is "around an event"?** We pick an event, each as likely as any other, and then one of the legal starts whose window holds all of it. If the event is longer than a window, the window lies inside it. These windows are never padded, and an event that has none is reported.
+- **What is "around an event"?** The caller names an event, or we pick one, each as likely as any other. Then we pick one of the legal starts whose window holds all of it. If the event is longer than a window, the window lies inside it. These windows are never padded, and an event that has none is reported.
 
 ## Rules that must always hold
 1. No window crosses from one source into another, or includes an unusable position.
@@ -16,3 +16,7 @@
 ## Other rules
 - An unusable stretch or an event that reaches outside its source is refused, and not trimmed, since it's probably in the wrong unit or on the wrong source.
 - An empty unusable stretch marks nothing. An empty event is refused.
+- If a short source's longest stretches tie, the first is reported.
+- An event that's listed twice counts as two events.
+- Asking for the chance of a position outside its source is refused. An unusable position's chance is 0.
+- Both reports are in the order of the input.
