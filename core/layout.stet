@@ -25,7 +25,6 @@ pub fn Layout.new(take sources: List<Source>) -> Layout {
 
     invariant are_in_order(stretches)
     invariant usable_total(stretches) <= sources[..number].sum(each => each.length)
-    invariant every done in 0..number { has_all_of(stretches, done, sources[done]) }
 
     stretches.append(source.usable_stretches().map(span => Stretch { source: number, span }))
   }

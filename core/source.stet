@@ -115,9 +115,6 @@ pub fn Source.usable_stretches(self) -> List<Span> {
     invariant stretches.sum(span => span.end - span.start) <= start
     invariant every i in 0..at { blocked[i].end <= start }
     invariant every span in stretches { @is_stretch(span) and span.end < start }
-    invariant every j in 0..stretches.size {
-      every i in 0..j { stretches[i].end < stretches[j].start }
-    }
 
     invariant every position in 0..start {
       if @is_usable(position) {

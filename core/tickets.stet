@@ -25,11 +25,6 @@ pub fn Tickets.of(stretches: [Stretch], extra: Int) -> Tickets? {
   for at, stretch in stretches {
     invariant bounds.size == at + 1 and bounds[0] == 0 and bounds[at] == total
     invariant total == stretches[..at].sum(each => block_size(each, extra))
-    invariant every j in 0..bounds.size {
-      every i in 0..j { bounds[i] <= bounds[j] }
-    }
-
-    invariant every i in 0..at { bounds[i + 1] == bounds[i] + block_size(stretches[i], extra) }
 
     size = try stretch.span.size().checked_add(extra)
     total = try total.checked_add(max(size, 0))

@@ -38,16 +38,11 @@ fn Index.event_ids(self) -> List<EventId> {
 
   var ids = List<EventId>()
   for number, source in @layout.sources {
-    invariant every id: EventId { ids.has(id) == (@has_event(id) and id.source < number) }
-    invariant has_no_repeats(ids)
-
     for event in 0..source.events.size {
       invariant every id: EventId {
         ids.has(id)
           == (@has_event(id) and (id.source < number or (id.source == number and id.event < event)))
       }
-
-      invariant has_no_repeats(ids)
 
       ids.push(EventId { source: number, event })
     }

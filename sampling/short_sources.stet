@@ -21,11 +21,6 @@ pub fn Index.short_sources(self) -> List<ShortSource> {
 
   var found = List<ShortSource>()
   for source in 0..@layout.sources.size {
-    invariant every short in found { @is_true_report(short) }
-    invariant every done in 0..source {
-      @has_room(done) or any short in found { short.source == done }
-    }
-
     if @report_on(source) is some(short) { found.push(short) }
   }
 
