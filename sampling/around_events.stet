@@ -62,9 +62,13 @@ fn Index.draw_around(self, id: EventId, edit rng: Rng) -> Window {
   @nth_around(id, rng.below(@starts_around(id).size()))
 }
 
+// Returns the window that has this number among those around an event.
 fn Index.nth_around(self, id: EventId, n: Int) -> Window {
   proved require 0 <= n < @starts_around(id).size()
   claim @is_around(id, result.source, result.offset) and result.event == id.event
+  claim result.size == @window_size and @is_clear(result.source, result.offset, @window_size)
+  claim result.pad_before == 0 and result.pad_after == 0
+  claim @starts_before(result.source, result.offset) == @starts_around(id).start + n
 
   Window { ..@nth_start(@starts_around(id).start + n), event: id.event }
 }
@@ -95,4 +99,24 @@ pub proof fn starts_around_are_right(index: Index, id: EventId, n: Int) {
 
   spec window = index.nth_start(n)
   claim index.starts_around(id).has(n) == index.is_around(id, window.source, window.offset)
+}
+
+// No window around an event has two numbers.
+pub proof fn windows_around_are_distinct(index: Index, id: EventId, m: Int, n: Int) {
+  require 0 <= m < n < index.starts_around(id).size()
+
+  claim index.nth_around(id, m).offset < index.nth_around(id, n).offset
+}
+
+// Every legal window around an event has a number.
+pub proof fn no_window_around_is_missed(index: Index, id: EventId, offset: Int) {
+  require index.is_clear(id.source, offset, index.window_size)
+  require index.is_around(id, id.source, offset)
+
+  spec n = index.starts_before(id.source, offset) - index.starts_around(id).start
+  claim 0 <= n < index.starts_around(id).size()
+  claim index.nth_around(id, n).offset == offset
+
+  no_start_is_missed(index, id.source, offset)
+  starts_around_are_right(index, id, index.starts_before(id.source, offset))
 }

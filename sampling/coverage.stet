@@ -64,3 +64,13 @@ pub proof fn starts_covering_are_right(index: Index, source: Int, position: Int,
   claim index.starts_covering(source, position).has(n)
     == index.nth_start(n).covers(source, position)
 }
+
+// So they also say which of the windows that are drawn around an event cover it.
+pub proof fn windows_around_cover(index: Index, id: EventId, source: Int, position: Int, n: Int) {
+  require index.has_position(source, position) and 0 <= n < index.starts_around(id).size()
+
+  claim index.nth_around(id, n).covers(source, position)
+    == index.starts_covering(source, position).has(index.starts_around(id).start + n)
+
+  starts_covering_are_right(index, source, position, index.starts_around(id).start + n)
+}
