@@ -89,7 +89,8 @@ pub type Index {
   claim @starts.are_for(@layout.stretches, 1 - @window_size)
   claim @padded.are_for(@layout.stretches, @window_size - 1)
   claim every id in @targets { @starts_around(id).size() > 0 }
-  claim @target_starts.spans.size == @targets.size
+  claim @target_starts.given.size == @targets.size
+  claim every at, id in @targets { @target_starts.given[at] == @starts_around(id) }
 
 pub fn Index.new(take sources: List<Source>, window_size: Int) -> Index fails InvalidInput {
   claim if succeeds {
