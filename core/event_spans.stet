@@ -1,6 +1,6 @@
 // The tickets of each event's windows, arranged so that those near a position are quick to find.
 
-import ./chance { Share }
+import ./chance { Chance, Denominator, Share, mean }
 import ./source { Span }
 
 // The spans are sorted by start, and reach[i] is the furthest end among the first i + 1 of them.
@@ -37,8 +37,52 @@ pub fn EventSpans.of(take spans: List<Span>) -> EventSpans {
   EventSpans { given: proof_only(given), spans, reach }
 }
 
+// Returns the chance of a ticket in `wanted`, if a span is chosen evenly, and then one of its
+// tickets.
+pub fn EventSpans.chance_of(self, wanted: Span) -> Chance {
+  proved require @given.size > 0
+  claim @is_chance_of(wanted, result)
+
+  shares = @shares_in(wanted)
+  spec common = common_denominator(@given)
+  proof shares_add_up(@spans, wanted, common)
+  proof permutation_sum(@spans, @given, span => weight_in(span, wanted, common))
+  mean(shares, @spans.size)
+}
+
+// Whether a chance is the mean, over all the spans, of the share of each that's in `wanted`.
+pub spec fn EventSpans.is_chance_of(self, wanted: Span, chance: Chance) -> Bool {
+  spec common = common_denominator(@given)
+  chance.equals(@given.sum(span => weight_in(span, wanted, common)), common.value * @given.size)
+}
+
+// The share of a span that's in `wanted`, as a numerator over the common denominator.
+pub spec fn weight_in(span: Span, wanted: Span, common: Denominator) -> Int {
+  common.numerator_of(span.count_in(wanted), span.end - span.start)
+}
+
+// The product of the spans' sizes.
+pub spec fn common_denominator(spans: [Span]) -> Denominator {
+  claim result.value > 0
+  claim every span in spans {
+    if span.start < span.end { result.value % (span.end - span.start) == 0 }
+  }
+
+  last = spans.last() else return Denominator { value: 1 }
+  earlier = common_denominator(spans[..spans.size - 1]).value
+  size = max(last.end - last.start, 1)
+  proof multiple_stays_divisible(size, earlier, size)
+  prove every span in spans[..spans.size - 1] {
+    if span.start < span.end { (earlier * size) % (span.end - span.start) == 0 }
+  } by {
+    multiple_stays_divisible(earlier, size, span.end - span.start)
+  }
+
+  Denominator { value: earlier * size }
+}
+
 // For each span that overlaps `wanted`, returns how much of it does.
-pub fn EventSpans.shares_in(self, wanted: Span) -> List<Share> {
+fn EventSpans.shares_in(self, wanted: Span) -> List<Share> {
   // The searches skip only spans that don't overlap it.
   claim result == @spans.filter_map(span => share_of(span, wanted))
 
@@ -57,4 +101,26 @@ fn share_of(span: Span, wanted: Span) -> Share? {
 
   hits = span.overlap(wanted)
   if hits > 0 { Share { hits, total: span.size() } } else { none }
+}
+
+// A span that has no share adds nothing to the sum.
+proof fn shares_add_up(spans: [Span], wanted: Span, common: Denominator) {
+  require common.value > 0
+  require every span in spans {
+    0 <= span.start < span.end and common.value % (span.end - span.start) == 0
+  }
+
+  spec shares = spans.filter_map(span => share_of(span, wanted))
+  claim common.suits(shares)
+  claim common.sum_of(shares) == spans.sum(span => weight_in(span, wanted, common))
+
+  if spans.size > 0 { shares_add_up(spans[..spans.size - 1], wanted, common) }
+}
+
+proof fn multiple_stays_divisible(n: Int, factor: Int, divisor: Int) {
+  require n >= 0 and factor >= 0 and divisor > 0 and n % divisor == 0
+  claim (n * factor) % divisor == 0
+
+  multiply_both_sides(n, n / divisor * divisor, factor)
+  division_is_unique(n * factor, divisor, n / divisor * factor, 0)
 }

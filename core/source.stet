@@ -21,12 +21,16 @@ pub fn Span.has(self, position: Int) -> Bool { @start <= position < @end }
 // Counts the positions that are in both spans.
 pub fn Span.overlap(self, other: Span) -> Int {
   require @start >= 0
-  claim result == range_list(@start, @end).count(position => other.start <= position < other.end)
+  claim result == @count_in(other)
 
   proof count_inside(@start, @end, other)
   start = max(@start, other.start)
   end = min(@end, other.end)
   if start < end { end - start } else { 0 }
+}
+
+pub spec fn Span.count_in(self, other: Span) -> Int {
+  range_list(@start, @end).count(position => other.start <= position < other.end)
 }
 
 Span is Shown {

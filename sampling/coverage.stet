@@ -13,7 +13,7 @@ pub fn Index.chance(self, sampling: Sampling, source: Int, position: Int) -> Cha
     fails NoSuchPosition | NothingToDraw {
   claim fails == (not @has_position(source, position) or @is_empty(sampling))
 
-  // It's the share of the windows that cover the position.
+  // It's the share of the windows that cover the position, or the mean of each event's share.
   claim if succeeds {
     match sampling {
       :by_start => result.equals(@starts_covering(source, position).size(), @start_count())
@@ -25,7 +25,7 @@ pub fn Index.chance(self, sampling: Sampling, source: Int, position: Int) -> Cha
         spec around = @starts_around(id)
         result.equals(around.overlap(@starts_covering(source, position)), around.size())
       }
-      :around_any_event => true
+      :around_any_event => @target_starts.is_chance_of(@starts_covering(source, position), result)
     }
   }
 
@@ -38,8 +38,7 @@ pub fn Index.chance(self, sampling: Sampling, source: Int, position: Int) -> Cha
       around = @starts_around(id)
       Chance.of(around.overlap(@starts_covering(source, position)), around.size())
     }
-    :around_any_event =>
-      chances.mean(@target_starts.shares_in(@starts_covering(source, position)), @targets.size)
+    :around_any_event => @target_starts.chance_of(@starts_covering(source, position))
   }
 }
 
