@@ -168,6 +168,11 @@ pub fn Index.draw(self, sampling: Sampling, edit rng: Rng) -> Window fails Nothi
       }
   }
 
+  // The choices come from the caller's generator, in turn, and it's left just after them. So no
+  // number is used twice, within a draw or by the next one.
+  claim if succeeds { @is_drawn_from(sampling, old rng, result, rng) }
+  claim if fails { identical(rng, old rng) }
+
   if @is_empty(sampling) { fail NothingToDraw { sampling } }
   match sampling {
     :by_start => @nth_start(rng.below(@start_count()))
@@ -190,4 +195,43 @@ pub fn Index.is_empty(self, sampling: Sampling) -> Bool {
 // Whether `size` positions from `offset` on are all inside one source, and all usable.
 pub spec fn Index.is_clear(self, source: Int, offset: Int, size: Int) -> Bool {
   0 <= source < @layout.sources.size and @layout.sources[source].is_clear(offset, offset + size)
+}
+
+// Whether this is the window that the generator `before` chooses, and `after` is how that leaves
+// it.
+spec fn Index.is_drawn_from(
+  self,
+  sampling: Sampling,
+  before: Rng,
+  window: Window,
+  after: Rng,
+) -> Bool {
+  if @is_empty(sampling) { return false }
+  match sampling {
+    :by_start => {
+      (n, rest) = choice(before, @start_count())
+      window == @nth_start(n) and identical(after, rest)
+    }
+    :by_position => {
+      (n, rest) = choice(before, @padded_count())
+      window == @nth_padded(n) and identical(after, rest)
+    }
+    :around_event(id) => {
+      (n, rest) = choice(before, @starts_around(id).size())
+      window == @nth_around(id, n) and identical(after, rest)
+    }
+    :around_any_event => {
+      (chosen, between) = choice(before, @targets.size)
+      (n, rest) = choice(between, @starts_around(@targets[chosen]).size())
+      window == @nth_around(@targets[chosen], n) and identical(after, rest)
+    }
+  }
+}
+
+// Returns what `Rng.below` would, and the generator after it. A claim can't call that itself.
+fn choice(take rng: Rng, count: Int) -> (Int, Rng) {
+  require count >= 1
+
+  n = rng.below(count)
+  (n, rng)
 }

@@ -1,0 +1,29 @@
+import random
+import random_windows { EventId, Index, Sampling, Source, Span, Window }
+import ./model { span }
+
+// This is the example in README.md.
+fn example() -> Index {
+  first = Source { length: 1000, unusable: [span(400, 450)], events: [Span.at(700)] }
+  Index.new([first, Source { length: 60 }], 100)
+}
+
+fn draws(sampling: Sampling, seed: u64) -> List<Window> {
+  index = example()
+  var rng = random.new(seed)
+  List.filled_by(20, _ => index.draw(sampling, edit rng))
+}
+
+test "the README's example gives what it shows" {
+  index = example()
+  expect draws(:by_start, 7)[0] == Window { source: 0, offset: 675, size: 100 }
+  expect "{index.chance(:by_start, 0, 0)}, {index.chance(:by_start, 0, 200)}" == "1/752, 25/188"
+  expect "{index.chance(:by_position, 0, each(0, 200))}" == "100/1307"
+}
+
+test "a seed repeats its windows, and another seed gives others" {
+  event = EventId { source: 0, event: 0 }
+  sampling: Sampling = each(:by_start, :by_position, :around_event(event), :around_any_event)
+  expect draws(sampling, 7) == draws(sampling, 7)
+  expect draws(sampling, 7) != draws(sampling, 8)
+}
