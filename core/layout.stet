@@ -50,6 +50,12 @@ pub fn Layout.longest_stretch(self, number: Size) -> Span? {
     if stretch.source == number { result is some(span) and span.size() >= stretch.span.size() }
   }
 
+  claim every stretch in @stretches {
+    if stretch.source == number and result is some(span) and stretch.span.start < span.start {
+      stretch.span.size() < span.size()
+    }
+  }
+
   own = @stretches[@seek(number, 0)..@seek(number + 1, 0)]
   own.max_by(stretch => stretch.span.size())?.span
 }

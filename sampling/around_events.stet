@@ -22,19 +22,21 @@ pub fn Index.unreachable_events(self) -> List<EventId> {
     result.has(id) == (@has_event(id) and @starts_around(id).size() == 0)
   }
 
+  claim are_in_order(result)
+
   @event_ids().filter(id => @starts_around(id).size() == 0)
 }
 
 fn Index.reachable_events(self) -> List<EventId> {
   claim every id: EventId { result.has(id) == (@starts_around(id).size() > 0) }
-  claim has_no_repeats(result)
+  claim are_in_order(result)
 
   @event_ids().filter(id => @starts_around(id).size() > 0)
 }
 
 fn Index.event_ids(self) -> List<EventId> {
   claim every id: EventId { result.has(id) == @has_event(id) }
-  claim has_no_repeats(result)
+  claim are_in_order(result)
 
   var ids = List<EventId>()
   for number, source in @layout.sources {
@@ -77,9 +79,13 @@ pub spec fn Index.has_event(self, id: EventId) -> Bool {
   0 <= id.source < @layout.sources.size and 0 <= id.event < @layout.sources[id.source].events.size
 }
 
-spec fn has_no_repeats(ids: [EventId]) -> Bool {
+// Whether the ids rise by source and then by event, so that none is there twice.
+spec fn are_in_order(ids: [EventId]) -> Bool {
   every j in 0..ids.size {
-    every i in 0..j { ids[i] != ids[j] }
+    every i in 0..j {
+      ids[i].source < ids[j].source
+        or (ids[i].source == ids[j].source and ids[i].event < ids[j].event)
+    }
   }
 }
 

@@ -19,6 +19,10 @@ pub fn Index.short_sources(self) -> List<ShortSource> {
     @has_room(source) or any short in result { short.source == source }
   }
 
+  claim every j in 0..result.size {
+    every i in 0..j { result[i].source < result[j].source }
+  }
+
   var found = List<ShortSource>()
   for source in 0..@layout.sources.size {
     if @report_on(source) is some(short) { found.push(short) }
@@ -47,7 +51,7 @@ pub spec fn Index.has_run(self, source: Int, size: Int) -> Bool {
 
 pub spec fn Index.has_room(self, source: Int) -> Bool { @has_run(source, @window_size) }
 
-// The source has no room, the stretch is usable, and no longer one is.
+// The source has no room, the stretch is usable, and none is longer, or as long and earlier.
 pub spec fn Index.is_true_report(self, short: ShortSource) -> Bool {
   0 <= short.source < @layout.sources.size
     and not @has_room(short.source)
@@ -55,6 +59,9 @@ pub spec fn Index.is_true_report(self, short: ShortSource) -> Bool {
       span.start < span.end
         and @is_clear(short.source, span.start, span.end - span.start)
         and not @has_run(short.source, span.end - span.start + 1)
+        and every offset in 0..span.start {
+          not @is_clear(short.source, offset, span.end - span.start)
+        }
     } else {
       not @has_run(short.source, 1)
     }
