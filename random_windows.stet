@@ -103,6 +103,10 @@ pub fn Index.new(take sources: List<Source>, window_size: Int) -> Index fails In
     (fails :bad_source(_, _)) == any source in old sources { not source.is_valid() }
   }
 
+  claim if fails :bad_source(number, flaw) {
+    (old sources).get(number) is some(source) and source.has_flaw(flaw)
+  }
+
   // Only an astronomical archive has too many windows.
   claim if fails :too_many_windows {
     (old sources).sum(source => source.length) * window_size > Int.max_value()
@@ -143,6 +147,7 @@ pub fn Index.draw(self, sampling: Sampling, edit rng: Rng) -> Window fails Nothi
   }
 
   claim fails == @is_empty(sampling)
+  claim if fails NothingToDraw { sampling: named } { named == sampling }
 
   // The generator chooses once among all the windows, and its answer is used as it is.
   claim if succeeds and sampling is not :around_any_event {

@@ -78,8 +78,17 @@ Flaw is Shown {
   }
 }
 
+pub spec fn Source.has_flaw(self, flaw: Flaw) -> Bool {
+  match flaw {
+    :negative_length => @length < 0
+    :bad_unusable(bad) => @unusable.has(bad) and not (0 <= bad.start <= bad.end <= @length)
+    :bad_event(event) => @events.has(event) and not (0 <= event.start < event.end <= @length)
+  }
+}
+
 pub fn Source.flaw(self) -> Flaw? {
   claim (result is none) == @is_valid()
+  claim if result is some(flaw) { @has_flaw(flaw) }
 
   if @length < 0 { return :negative_length }
   for bad in @unusable {

@@ -11,7 +11,7 @@ pub fn Index.padded_count(self) -> Int { @padded.count() }
 pub fn Index.nth_padded(self, n: Int) -> Window {
   require 0 <= n < @padded_count()
   claim result.size >= 1 and @is_clear(result.source, result.offset, result.size)
-  claim result.pad_before >= 0 and result.pad_after >= 0
+  claim result.pad_before >= 0 and result.pad_after >= 0 and result.event is none
   claim result.pad_before + result.size + result.pad_after == @window_size
 
   // It's only padded on a side where the usable positions have run out.

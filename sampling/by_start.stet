@@ -9,7 +9,7 @@ pub fn Index.start_count(self) -> Int { @starts.count() }
 pub fn Index.nth_start(self, n: Int) -> Window {
   require 0 <= n < @start_count()
   claim result.size == @window_size and @is_clear(result.source, result.offset, @window_size)
-  claim result.pad_before == 0 and result.pad_after == 0
+  claim result.pad_before == 0 and result.pad_after == 0 and result.event is none
 
   (block, step) = @starts.find(n)
   stretch = @layout.stretches[block]

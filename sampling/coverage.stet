@@ -12,6 +12,7 @@ NoSuchPosition is Shown {
 pub fn Index.chance(self, sampling: Sampling, source: Int, position: Int) -> Chance
     fails NoSuchPosition | NothingToDraw {
   claim fails == (not @has_position(source, position) or @is_empty(sampling))
+  claim (fails NoSuchPosition) == not @has_position(source, position)
 
   // It's the share of the windows that cover the position, or the mean of each event's share.
   claim if succeeds {
