@@ -17,8 +17,18 @@ Chance is Shown {
 pub fn Chance.of(hits: Int, total: Int) -> Chance {
   require 0 <= hits <= total and total > 0
   claim result.equals(hits, total)
+  claim result.denominator.value() <= total
+  claim every factor in 2..=total {
+    result.numerator.value() % factor != 0 or result.denominator.value() % factor != 0
+  }
 
   common = hits.gcd(total)
+  prove every factor in 2..=total {
+    hits / common % factor != 0 or total / common % factor != 0
+  } by {
+    no_factor_is_left(hits, total, factor)
+  }
+
   Chance { numerator: nat(hits / common), denominator: nat(total / common) }
 }
 
@@ -36,4 +46,23 @@ fn nat(n: Int) -> Nat {
   require n >= 0
 
   Nat.from_u64(u64(n))
+}
+
+// A factor that was left would give a larger common divisor than the greatest.
+proof fn no_factor_is_left(hits: Int, total: Int, factor: Int) {
+  require 0 <= hits <= total <= Int.max_value() and 2 <= factor <= total
+
+  spec common = hits.gcd(total)
+  claim hits / common % factor != 0 or total / common % factor != 0
+
+  if hits / common % factor == 0 and total / common % factor == 0 {
+    spec larger = common * factor
+    prove larger > common
+    prove hits == hits / common / factor * larger
+    prove total == total / common / factor * larger
+    division_is_unique(hits, larger, hits / common / factor, 0)
+    division_is_unique(total, larger, total / common / factor, 0)
+    prove larger <= total
+    prove common % larger == 0
+  }
 }

@@ -12,3 +12,30 @@ test "a mean doesn't overflow" {
   certain = Share { hits: Int.max_value(), total: Int.max_value() }
   expect mean([certain, certain, certain], 4) == Chance.of(3, 4)
 }
+
+type Total = Int where 1 <= it <= 1 << 53
+
+fn share_from(pair: (Total, Total)) -> Share {
+  Share { hits: pair.0 % (pair.1 + 1), total: pair.1 }
+}
+
+// Euclid's way, since the code relies on `Nat.gcd`.
+fn have_no_common_factor(take a: Nat, take b: Nat) -> Bool {
+  while a.div_rem(b) is some(division) {
+    a = b
+    b = division.remainder
+  }
+
+  a == nat(1)
+}
+
+test "a mean is in lowest terms" (pairs: List<(Total, Total)>, zeros: u8) {
+  found = mean(pairs.map(share_from), pairs.size + zeros + 1)
+  expect have_no_common_factor(found.numerator, found.denominator)
+}
+
+// Both numbers are exact as floats, so dividing them rounds just once.
+test "to_float gives the nearest float" (pair: (Total, Total)) {
+  share = share_from(pair)
+  expect Chance.of(share.hits, share.total).to_float() == F64(share.hits) / F64(share.total)
+}
