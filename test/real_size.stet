@@ -1,8 +1,12 @@
-// Compares the package with a plain model at real window sizes, for every window and position.
+// Compares the package with a plain model at real window sizes, for every window and position, and
+// real draws with their chances.
 
 import big { Nat }
+import random
 import random_windows { Chance, Index, Sampling, Source, Span, Window }
 import ./sweep
+
+const draw_count = 1_000_000
 
 fn span(start: Int, end: Int) -> Span { Span { start, end } }
 
@@ -69,9 +73,76 @@ fn check_chances(index: Index, sampling: Sampling, groups: [List<Window>]) {
   }
 }
 
+// Each position is covered about as often as the package says.
+fn check_coverage(index: Index, sampling: Sampling, draws: [Window]) {
+  for number, source in index.sources() {
+    for position, seen in sweep.coverage(draws, number, source.length) {
+      chance = index.chance(sampling, number, position).to_float()
+      if not is_plausible(seen, chance) {
+        panic("{sampling}: {number}/{position} was covered {seen} times, with chance {chance}")
+      }
+    }
+  }
+}
+
+// By Bernstein's inequality, fewer than one fair count in 10^10 is further than this from its mean.
+fn is_plausible(seen: Int, chance: F64) -> Bool {
+  mean = chance * F64(draw_count)
+  variance = mean * (1.0 - chance)
+  limit = if variance == 0.0 { 0.0 } else { 7.0 * variance.sqrt() + 16.0 }
+  (F64(seen) - mean).abs() <= limit
+}
+
+// Only the model's windows are drawn, each about as often as it should be. Coverage wouldn't show
+// that every other offset is skipped, so this is Pearson's chi-squared test over single windows.
+fn check_evenness(sampling: Sampling, groups: [List<Window>], draws: [Window]) {
+  var counts = Map<Window, Int>()
+  for window in draws { counts.increment(window) }
+
+  var statistic = 0.0, matched = 0
+  for group in groups {
+    mean = F64(draw_count) / F64(groups.size * group.size)
+    for window in group {
+      seen = counts.get(window) else 0
+      matched += seen
+      statistic += (F64(seen) - mean).powi(2) / mean
+    }
+  }
+
+  if matched != draw_count {
+    panic("{sampling}: a window was drawn that isn't the model's")
+  }
+
+  // The statistic's standard deviation is about the square root of twice its degrees of freedom.
+  freedom = F64(groups.sum(group => group.size) - 1)
+  if (statistic - freedom).abs() > 5.0 * (2.0 * freedom).sqrt() {
+    panic("{sampling}: chi-squared is {statistic}, with {freedom} degrees of freedom")
+  }
+}
+
+// The proofs assume that the generator is even. With three quarters of 2^63 windows, one that took
+// a remainder or scaled a float would be far from that.
+fn check_huge_source(edit rng: random.Rng) {
+  third = 1 << 61
+  index = Index.new([Source { length: 3 * third, events: [span(0, 3 * third)] }], 48_000)
+  for sampling in sweep.samplings(index.sources()) {
+    offsets = List.filled_by(draw_count, _ => index.draw(sampling, edit rng).offset)
+    for part in 0..3 {
+      if not is_plausible(offsets.count(offset => offset / third == part), 1.0 / 3.0) {
+        panic("{sampling}: a huge source's thirds are drawn unevenly")
+      }
+    }
+
+    if not is_plausible(offsets.count(offset => offset % 2 == 1), 0.5) {
+      panic("{sampling}: a huge source's offsets have lost their low bits")
+    }
+  }
+}
+
 fn nat(n: Int) -> Nat { Nat.from_u64(u64(n)) }
 
 fn main() {
+  var rng = random.new(1)
   for size in [1023, 48_000] {
     Log.line("window size {size}")
     sources = awkward_sources(size)
@@ -81,6 +152,12 @@ fn main() {
       check_windows(index, sampling, groups)
       if groups.is_empty() { continue }
       check_chances(index, sampling, groups)
+
+      draws = List.filled_by(draw_count, _ => index.draw(sampling, edit rng))
+      check_coverage(index, sampling, draws)
+      check_evenness(sampling, groups, draws)
     }
   }
+
+  check_huge_source(edit rng)
 }
