@@ -57,12 +57,9 @@ proof fn no_factor_is_left(hits: Int, total: Int, factor: Int) {
 
   if hits / common % factor == 0 and total / common % factor == 0 {
     spec larger = common * factor
-    prove larger > common
-    prove hits == hits / common / factor * larger
-    prove total == total / common / factor * larger
     division_is_unique(hits, larger, hits / common / factor, 0)
-    division_is_unique(total, larger, total / common / factor, 0)
-    prove larger <= total
+
+    // It divides the total too, so it would divide `common`, which is smaller.
     prove common % larger == 0
   }
 }

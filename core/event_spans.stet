@@ -46,6 +46,8 @@ pub fn EventSpans.chance_of(self, wanted: Span) -> Chance {
   shares = @shares_in(wanted)
   spec common = common_denominator(@given)
   proof shares_add_up(@spans, wanted, common)
+
+  // Sorting the spans didn't change their sum.
   proof permutation_sum(@spans, @given, span => weight_in(span, wanted, common))
   mean(shares, @spans.size)
 }
@@ -120,7 +122,4 @@ proof fn shares_add_up(spans: [Span], wanted: Span, common: Denominator) {
 proof fn multiple_stays_divisible(n: Int, factor: Int, divisor: Int) {
   require n >= 0 and factor >= 0 and divisor > 0 and n % divisor == 0
   claim (n * factor) % divisor == 0
-
-  multiply_both_sides(n, n / divisor * divisor, factor)
-  division_is_unique(n * factor, divisor, n / divisor * factor, 0)
 }

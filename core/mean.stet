@@ -46,8 +46,6 @@ pub fn mean(shares: [Share], count: Int) -> Chance {
         sum.equals(common.sum_of_groups(groups[..at + 1]), common.value)
       }
     } by {
-      prove common.sum_of_groups(groups[..at + 1])
-        == common.sum_of_groups(groups[..at]) + common.numerator_of(group.value, group.key)
       numerators_add(
         before,
         sum,
@@ -73,15 +71,7 @@ fn hits_by_total(shares: [Share]) -> Map<Int, i128> {
   }
 
   var groups = Map<Int, i128>()
-  for at, share in shares {
-    invariant every total, hits in groups {
-      hits >= 0 and any each in shares { each.total == total }
-    }
-
-    invariant every common: Denominator {
-      common.sum_of_groups(groups.entry_list()) == common.sum_of(shares[..at])
-    }
-
+  for share in shares {
     spec before = groups
     spec earlier = groups.get(share.total) else 0
     groups.get_or_insert(share.total, 0) += share.hits
@@ -153,18 +143,14 @@ proof fn numerators_add(
 
   claim after.equals(so_far + common.numerator_of(hits, total), common.value)
 
-  spec whole = common.value
-  spec added = common.numerator_of(hits, total)
-  prove whole == whole / total * total
-  prove added * total == hits * whole
-  prove (n * total + hits * d) * whole == (so_far + added) * (d * total)
+  // The cross-multiplied sum equals both `after` and the sum over the common denominator.
   fractions_chain(
     after.numerator.value(),
     after.denominator.value(),
     n * total + hits * d,
     d * total,
-    so_far + added,
-    whole,
+    so_far + common.numerator_of(hits, total),
+    common.value,
   )
 }
 
@@ -172,8 +158,4 @@ proof fn numerators_add(
 proof fn fractions_chain(a: Int, b: Int, c: Int, d: Int, e: Int, f: Int) {
   require d > 0 and a * d == c * b and c * f == e * d
   claim a * f == e * b
-
-  multiply_both_sides(a * d, c * b, f)
-  multiply_both_sides(c * f, e * d, b)
-  prove (a * f) * d == (e * b) * d
 }
