@@ -189,6 +189,20 @@ pub fn Index.draw(self, sampling: Sampling, edit rng: Rng) -> Window fails Nothi
 
 // Whether there's nothing to draw in this way.
 pub fn Index.is_empty(self, sampling: Sampling) -> Bool {
+  // `draw` and `chance` refuse by this, so it mustn't be true while there's a window.
+  claim result == not match sampling {
+    :by_start => any source in 0..@layout.sources.size { @has_room(source) }
+    :by_position => any source in 0..@layout.sources.size { @has_run(source, 1) }
+    :around_event(id) => @has_window_around(id)
+    :around_any_event => @targets.size > 0
+  }
+
+  proof starts_exist(self)
+  proof padded_windows_exist(self)
+  prove every id: EventId { (@starts_around(id).size() > 0) == @has_window_around(id) } by {
+    windows_around_exist(self, id)
+  }
+
   match sampling {
     :by_start => @start_count() == 0
     :by_position => @padded_count() == 0

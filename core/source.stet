@@ -12,6 +12,7 @@ pub fn Span.at(position: Int) -> Span {
 
 pub fn Span.size(self) -> Int {
   require 0 <= @start <= @end
+  claim result == range_list(@start, @end).size
 
   @end - @start
 }

@@ -99,6 +99,12 @@ pub spec fn Index.is_around(self, id: EventId, source: Int, offset: Int) -> Bool
       or (event.start <= offset and end <= event.end))
 }
 
+pub spec fn Index.has_window_around(self, id: EventId) -> Bool {
+  any offset: Int {
+    @is_clear(id.source, offset, @window_size) and @is_around(id, id.source, offset)
+  }
+}
+
 // `starts_around` has the legal starts that are around the event, and no others.
 pub proof fn starts_around_are_right(index: Index, id: EventId, n: Int) {
   require 0 <= n < index.start_count()
@@ -125,4 +131,21 @@ pub proof fn no_window_around_is_missed(index: Index, id: EventId, offset: Int) 
 
   no_start_is_missed(index, id.source, offset)
   starts_around_are_right(index, id, index.starts_before(id.source, offset))
+}
+
+proof fn windows_around_exist(index: Index, id: EventId) {
+  claim (index.starts_around(id).size() > 0) == index.has_window_around(id)
+
+  prove every offset: Int {
+    if index.is_clear(id.source, offset, index.window_size)
+        and index.is_around(id, id.source, offset) {
+      index.starts_around(id).size() > 0
+    }
+  } by {
+    no_window_around_is_missed(index, id, offset)
+  }
+
+  if index.starts_around(id).size() > 0 {
+    prove index.is_around(id, id.source, index.nth_around(id, 0).offset)
+  }
 }

@@ -61,3 +61,18 @@ pub proof fn no_start_is_missed(index: Index, source: Int, offset: Int) {
   claim 0 <= n < index.start_count()
   claim index.nth_start(n).source == source and index.nth_start(n).offset == offset
 }
+
+proof fn starts_exist(index: Index) {
+  claim (index.start_count() > 0)
+    == any source in 0..index.layout.sources.size { index.has_room(source) }
+
+  prove every source: Int {
+    every offset: Int {
+      if index.is_clear(source, offset, index.window_size) { index.start_count() > 0 }
+    }
+  } by {
+    no_start_is_missed(index, source, offset)
+  }
+
+  if index.start_count() > 0 { prove index.has_room(index.nth_start(0).source) }
+}
