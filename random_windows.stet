@@ -198,7 +198,6 @@ pub fn Index.is_empty(self, sampling: Sampling) -> Bool {
   }
 
   proof starts_exist(self)
-  proof padded_windows_exist(self)
   prove every id: EventId { (@starts_around(id).size() > 0) == @has_window_around(id) } by {
     windows_around_exist(self, id)
   }

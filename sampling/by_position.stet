@@ -57,22 +57,3 @@ pub proof fn padding_covers_evenly(index: Index, source: Int, position: Int, n: 
     window.pad_before + position - window.offset == covering.end - 1 - n
   }
 }
-
-proof fn padded_windows_exist(index: Index) {
-  claim (index.padded_count() > 0)
-    == any source in 0..index.layout.sources.size { index.has_run(source, 1) }
-
-  prove every source: Int {
-    every position: Int {
-      if index.is_clear(source, position, 1) { index.padded_count() > 0 }
-    }
-  } by {
-    prove index.padded_covering(source, position).size() > 0
-  }
-
-  if index.padded_count() > 0 {
-    spec first = index.nth_padded(0)
-    prove index.is_clear(first.source, first.offset, 1)
-    prove index.has_run(first.source, 1)
-  }
-}

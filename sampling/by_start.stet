@@ -66,13 +66,5 @@ proof fn starts_exist(index: Index) {
   claim (index.start_count() > 0)
     == any source in 0..index.layout.sources.size { index.has_room(source) }
 
-  prove every source: Int {
-    every offset: Int {
-      if index.is_clear(source, offset, index.window_size) { index.start_count() > 0 }
-    }
-  } by {
-    no_start_is_missed(index, source, offset)
-  }
-
   if index.start_count() > 0 { prove index.has_room(index.nth_start(0).source) }
 }
