@@ -71,7 +71,10 @@ fn hits_by_total(shares: [Share]) -> Map<Int, i128> {
   }
 
   var groups = Map<Int, i128>()
-  for share in shares {
+  for at, share in shares {
+    // This shows that the sums fit.
+    invariant every _, hits in groups { hits <= at * Int.max_value() }
+
     spec before = groups
     spec earlier = groups.get(share.total) else 0
     groups.get_or_insert(share.total, 0) += share.hits
