@@ -16,7 +16,6 @@
 ## Other rules
 - An unusable stretch or an event that reaches outside its source is refused, and not trimmed, since it's probably in the wrong unit or on the wrong source.
 - An empty unusable stretch marks nothing. An empty event is refused.
-- If a short source's longest stretches tie, the first is reported.
 - An event that's listed twice counts as two events.
 - Asking for the chance of a position outside its source is refused. An unusable position's chance is 0.
-- Both reports are in the order of the input.
+- A draw that's refused leaves the generator as it was.

@@ -57,16 +57,25 @@ An excerpt is `pad_before` blanks, then `data[offset..offset + size]`, then `pad
 Time and memory depend on the number of spans, and not on the lengths. With 100,000 recordings, 2 million unusable stretches and a million events, indexing took 0.3 s, and a draw 0.5 to 1.6 µs. A chance around any event also has to add up the events near that position, or all those under a long one.
 
 ## What's proved
+These hold for every input and every window size.
 - No window that's drawn crosses into another source or includes an unusable position. With its padding, it has the size that was asked for.
 - Every legal start has exactly one number, and a draw by start is one choice among those numbers.
 - Every usable position is in the same number of padded windows, and a padded draw is one choice among all of them. There's padding only where the usable positions run out.
-- A window around an event holds it or lies inside it, and is one choice among all the legal windows that do. Each event is either among those chosen from, once, or reported as unreachable.
-- The chance by start, by position or around a named event is exactly the share of those windows that cover the position.
-- The sources that are reported are exactly those with no legal start, and none has a longer usable stretch than the one given.
-- Valid input is accepted whenever its total length times the window size fits in an Int. No index or sum in the package goes out of range.
+- Every legal window that holds an event, or lies inside it, has exactly one number among that event's, and no other window has one. A draw around the event is one choice among those numbers.
+- A draw around any event first makes one choice among the events. Each event that has a window is among those once, and each of the others is reported as unreachable.
+- Each choice is the next that your generator gives, and the draw leaves the generator just after its choices. A draw is refused only if there's no such window.
+- The chance by start, by position or around a named event is exactly the share of those windows that cover the position, in lowest terms. The chance around any event is exactly the mean of that share over the events that have a window.
+- The sources that are reported are exactly those with no legal start, each with the first of its longest usable stretches. Both reports are in the order of the input, with no repeats.
+- Valid input is accepted whenever its total length times the window size fits in an Int. An invalid source is refused, and the source that's named has the flaw that's named.
+- No index or sum in the package goes out of range.
 
-The proofs take it that the `random` package chooses evenly.
+**Where the proofs stop:** they take it that the `random` package's choices are even and independent, and they rely on the claims of `big`, `random` and std. They count windows, and say nothing of time or memory.
 
-**Only tested:** the chance for `:around_any_event`, that fractions are in lowest terms, `to_float`, and the order of the reports. The tests compare the windows, reports and chances with a slow model that looks at every position, and count how often real draws come up. test/large.stet runs the archive above.
+**Checked at run time:**
+- The arguments of `nth_start`, `nth_padded`, `Chance.of` and `Span`'s methods. One that's out of range panics.
+- The chance around any event is reduced by `big`'s greatest common divisor, which isn't proved. So every division by it is checked to leave no remainder, and would panic otherwise.
 
-**Checked at run time:** the arguments of `nth_start`, `nth_padded`, `Chance.of` and `Span`'s methods. One that's out of range panics.
+**Only tested:** that real draws come up as often as their chances say, that the chance around any event is in lowest terms, `to_float`, `Span.at`, and the wording of some messages.
+- tests/ compares the windows, reports and chances with a slow model that looks at every position, on generated sources with window sizes up to 9.
+- test/real_size.stet compares every window and every position's chance with a second model, on one set of awkward sources at sizes 1,023 and 48,000. It then counts a million draws of each kind, by position and by window. It also checks that draws spread evenly over a source of 3 × 2^61 positions.
+- test/large.stet runs the archive above.

@@ -17,10 +17,7 @@ Chance is Shown {
 pub fn Chance.of(hits: Int, total: Int) -> Chance {
   require 0 <= hits <= total and total > 0
   claim result.equals(hits, total)
-  claim result.denominator.value() <= total
-  claim every factor in 2..=total {
-    result.numerator.value() % factor != 0 or result.denominator.value() % factor != 0
-  }
+  claim result.denominator.value() <= total and result.is_in_lowest_terms()
 
   common = hits.gcd(total)
   prove every factor in 2..=total {
@@ -40,6 +37,12 @@ pub fn Chance.to_float(self) -> F64 {
 
 pub spec fn Chance.equals(self, hits: Int, total: Int) -> Bool {
   @denominator.value() > 0 and @numerator.value() * total == hits * @denominator.value()
+}
+
+pub spec fn Chance.is_in_lowest_terms(self) -> Bool {
+  every factor in 2..=@denominator.value() {
+    @numerator.value() % factor != 0 or @denominator.value() % factor != 0
+  }
 }
 
 fn nat(n: Int) -> Nat {

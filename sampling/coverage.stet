@@ -30,6 +30,8 @@ pub fn Index.chance(self, sampling: Sampling, source: Int, position: Int) -> Cha
     }
   }
 
+  claim if succeeds and sampling is not :around_any_event { result.is_in_lowest_terms() }
+
   if not @has_position(source, position) { fail NoSuchPosition { source, position } }
   if @is_empty(sampling) { fail NothingToDraw { sampling } }
   match sampling {

@@ -49,7 +49,7 @@ fn check_windows(index: Index, sampling: Sampling, groups: [List<Window>]) {
   }
 
   if numbered != groups.flat_map(group => group) {
-    panic("{sampling}: the windows aren't the model's")
+    stop("{sampling}: the windows aren't the model's")
   }
 }
 
@@ -67,7 +67,7 @@ fn check_chances(index: Index, sampling: Sampling, groups: [List<Window>]) {
       denominator = denominator.mul(nat(groups.size))
       chance = index.chance(sampling, number, position)
       if chance.numerator.mul(denominator) != numerator.mul(chance.denominator) {
-        panic("{sampling}: {number}/{position} has chance {chance}, not {numerator}/{denominator}")
+        stop("{sampling}: {number}/{position} has chance {chance}, not {numerator}/{denominator}")
       }
     }
   }
@@ -79,7 +79,7 @@ fn check_coverage(index: Index, sampling: Sampling, draws: [Window]) {
     for position, seen in sweep.coverage(draws, number, source.length) {
       chance = index.chance(sampling, number, position).to_float()
       if not is_plausible(seen, chance) {
-        panic("{sampling}: {number}/{position} was covered {seen} times, with chance {chance}")
+        stop("{sampling}: {number}/{position} was covered {seen} times, with chance {chance}")
       }
     }
   }
@@ -110,13 +110,13 @@ fn check_evenness(sampling: Sampling, groups: [List<Window>], draws: [Window]) {
   }
 
   if matched != draw_count {
-    panic("{sampling}: a window was drawn that isn't the model's")
+    stop("{sampling}: a window was drawn that isn't the model's")
   }
 
   // The statistic's standard deviation is about the square root of twice its degrees of freedom.
   freedom = F64(groups.sum(group => group.size) - 1)
   if (statistic - freedom).abs() > 5.0 * (2.0 * freedom).sqrt() {
-    panic("{sampling}: chi-squared is {statistic}, with {freedom} degrees of freedom")
+    stop("{sampling}: chi-squared is {statistic}, with {freedom} degrees of freedom")
   }
 }
 
@@ -129,14 +129,20 @@ fn check_huge_source(edit rng: random.Rng) {
     offsets = List.filled_by(draw_count, _ => index.draw(sampling, edit rng).offset)
     for part in 0..3 {
       if not is_plausible(offsets.count(offset => offset / third == part), 1.0 / 3.0) {
-        panic("{sampling}: a huge source's thirds are drawn unevenly")
+        stop("{sampling}: a huge source's thirds are drawn unevenly")
       }
     }
 
     if not is_plausible(offsets.count(offset => offset % 2 == 1), 0.5) {
-      panic("{sampling}: a huge source's offsets have lost their low bits")
+      stop("{sampling}: a huge source's offsets have lost their low bits")
     }
   }
+}
+
+// A built program's panic leaves out the values in its message, so this logs them first.
+fn stop(message: Str) {
+  Log.line("{message}")
+  panic("a check failed")
 }
 
 fn nat(n: Int) -> Nat { Nat.from_u64(u64(n)) }
