@@ -60,6 +60,36 @@ fn check_crowded_edge() {
   if (chance.to_float() / expected - 1.0).abs() > 1e-9 { panic("the crowded chance is wrong") }
 }
 
+// A label over a whole recording, such as "rain", adds just one share to each chance.
+fn check_long_event() {
+  count = 1_000_000
+  length = 2 * window_size * count
+  var events = List.filled_by(count, k => Span.at(2 * window_size * k))
+  without = time_chances(Source { length, events })
+  events.push(Span { start: 0, end: length })
+  under = time_chances(Source { length, events })
+
+  Log.line("1,000 chances: {without.micros()} us, and under a long event {under.micros()} us")
+  if under > without * 10 { panic("a long event slows the chances under it") }
+}
+
+// Takes the best of several runs, so that a busy machine doesn't count.
+fn time_chances(source: Source) -> Duration {
+  index = Index.new([source], window_size)
+  var best = 24h
+  for _ in 0..9 {
+    started = Clock.monotonic()
+    for k in 0..1000 {
+      chance = index.chance(:around_any_event, 0, source.length / 1000 * k)
+      if chance.numerator.is_zero() { panic("an event has no chance") }
+    }
+
+    best = min(best, Clock.monotonic() - started)
+  }
+
+  best
+}
+
 fn log_time(what: Str, started: MonotonicTime) {
   Log.line("{what}: {(Clock.monotonic() - started).ms()} ms")
 }
@@ -79,4 +109,5 @@ fn main() {
   check_draws(index, "by position", :by_position)
   check_draws(index, "around events", :around_any_event)
   check_crowded_edge()
+  check_long_event()
 }
