@@ -1,5 +1,6 @@
 // The tickets of each event's windows, arranged so that those near a position are quick to find.
 
+import cost
 import ./chance { Chance, Denominator, Share, mean }
 import ./source { Span }
 
@@ -88,6 +89,9 @@ fn EventSpans.shares_in(self, wanted: Span) -> List<Share> {
   // The searches skip only spans that don't overlap it.
   claim result == @spans.filter_map(span => share_of(span, wanted))
 
+  // The work depends on how many do, and hardly on how many others there are.
+  claim cost.steps() <= 16 * (halvings(@spans.size) + 1) * (result.size + 1)
+
   end = @spans.partition_point(span => span.start < wanted.end)
   first = @reach[..end].partition_point(reach => reach <= wanted.start)
   prove every span in @spans[..first] { span.end <= wanted.start }
@@ -96,6 +100,13 @@ fn EventSpans.shares_in(self, wanted: Span) -> List<Share> {
   prove @spans[end..].filter_map(span => share_of(span, wanted)) == []
   prove @spans == @spans[..first] + @spans[first..end] + @spans[end..]
   @spans[first..end].filter_map(span => share_of(span, wanted))
+}
+
+// How many times a count can be halved before nothing is left. For a million, that's 20.
+spec fn halvings(count: Int) -> Int {
+  claim result >= 0
+
+  if count <= 0 { 0 } else { halvings(count / 2) + 1 }
 }
 
 fn share_of(span: Span, wanted: Span) -> Share? {
