@@ -54,7 +54,7 @@ An excerpt is `pad_before` blanks, then `data[offset..offset + size]`, then `pad
 
 `Index.new` refuses a window size below 1, a negative length, an empty event, a span that's backward or reaches outside its source, and more than 2^63 - 1 padded windows.
 
-Time and memory depend on the number of spans, and not on the lengths. With 100,000 recordings, 2 million unusable stretches and a million events, indexing took 0.3 s, and a draw 0.5 to 1.6 µs. A chance around any event also has to add up the events near that position, or all those under a long one.
+Time and memory depend on the number of spans, and not on the lengths. With 100,000 recordings, 2 million unusable stretches and a million events, indexing took 0.3 s, and a draw 0.5 to 1.6 µs. A chance around any event also has to add up the events whose windows can cover that position. If they have different numbers of windows, the exact fraction grows, and the time goes with the square of how many do: 0.3 s for 48,000, and 4 s for 192,000.
 
 ## What's proved
 These hold for every input and every window size.
@@ -69,7 +69,7 @@ These hold for every input and every window size.
 - Valid input is accepted whenever its total length times the window size fits in an Int. An invalid source is refused, and the source that's named has the flaw that's named.
 - No index or sum in the package goes out of range.
 
-**Where the proofs stop:** they take it that the `random` package's choices are even and independent, and they rely on the claims of `big`, `random` and std. They count windows, and say nothing of time or memory.
+**Where the proofs stop:** they take it that the `random` package's choices are even and independent, and they rely on the claims of `big`, `random` and std. They count windows, and say nothing of time or memory, except that finding the events for a chance takes a logarithmic number of steps for each that's found.
 
 **Checked at run time:**
 - The arguments of `nth_start`, `nth_padded`, `Chance.of` and `Span`'s methods. One that's out of range panics.

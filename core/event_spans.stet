@@ -4,7 +4,8 @@ import cost
 import ./chance { Chance, Denominator, Share, mean }
 import ./source { Span }
 
-// The spans are sorted by start, and reach[i] is the furthest end among the first i + 1 of them.
+// The spans are sorted by start, and read as a balanced tree: the middle one is the root, and each
+// side is a subtree. reach[i] is the furthest end in the subtree whose root is spans[i].
 pub type EventSpans {
   pub readonly given: ProofOnly<List<Span>>,  // These are the spans in the events' own order.
   spans: List<Span>,
@@ -13,14 +14,8 @@ pub type EventSpans {
   claim is_permutation(@spans, @given)
   claim @reach.size == @spans.size
   claim every span in @spans { 0 <= span.start < span.end }
-  claim every j in 0..@spans.size {
-    every i in 0..j {
-      @spans[i].start <= @spans[j].start and @reach[i] <= @reach[j]
-    }
-  }
-  claim every i, span in @spans {
-    @reach[i] == if i == 0 { span.end } else { max(@reach[i - 1], span.end) }
-  }
+  claim are_in_order(@spans)
+  claim is_reach_of(@spans, @reach)
 
 pub fn EventSpans.of(take spans: List<Span>) -> EventSpans {
   proved require every span in spans { 0 <= span.start < span.end }
@@ -29,12 +24,8 @@ pub fn EventSpans.of(take spans: List<Span>) -> EventSpans {
   spec given = spans
   spans.sort_by_int(span => span.start)
 
-  var reach = List<Int>(), furthest = 0
-  for span in spans {
-    furthest = max(furthest, span.end)
-    reach.push(furthest)
-  }
-
+  var reach = List.filled(spans.size, 0)
+  fill_reach(spans, edit reach)
   EventSpans { given: proof_only(given), spans, reach }
 }
 
@@ -86,20 +77,76 @@ pub spec fn common_denominator(spans: [Span]) -> Denominator {
 
 // For each span that overlaps `wanted`, returns how much of it does.
 fn EventSpans.shares_in(self, wanted: Span) -> List<Share> {
-  // The searches skip only spans that don't overlap it.
+  // The search skips only spans that don't overlap it.
   claim result == @spans.filter_map(span => share_of(span, wanted))
 
   // The work depends on how many do, and hardly on how many others there are.
   claim cost.steps() <= 16 * (halvings(@spans.size) + 1) * (result.size + 1)
 
-  end = @spans.partition_point(span => span.start < wanted.end)
-  first = @reach[..end].partition_point(reach => reach <= wanted.start)
-  prove every span in @spans[..first] { span.end <= wanted.start }
-  prove every span in @spans[end..] { wanted.end <= span.start }
-  prove @spans[..first].filter_map(span => share_of(span, wanted)) == []
-  prove @spans[end..].filter_map(span => share_of(span, wanted)) == []
-  prove @spans == @spans[..first] + @spans[first..end] + @spans[end..]
-  @spans[first..end].filter_map(span => share_of(span, wanted))
+  // An empty span overlaps nothing, however many others lie across it.
+  var shares = List<Share>()
+  if wanted.start < wanted.end { add_shares(@spans, @reach, wanted, edit shares) }
+  shares
+}
+
+// Adds the shares of one subtree, in order.
+fn add_shares(spans: [Span], reach: [Int], wanted: Span, edit shares: List<Share>) {
+  proved require reach.size == spans.size and is_reach_of(spans, reach) and are_in_order(spans)
+  proved require wanted.start < wanted.end and every span in spans { 0 <= span.start < span.end }
+  decreases spans.size
+  spec found = spans.filter_map(span => share_of(span, wanted))
+  claim shares == old shares + found
+  claim if any span in spans { span.start < wanted.end and wanted.start < span.end } {
+    found.size > 0
+  }
+
+  // It follows a path to each span that it finds, and one more to any that start too late.
+  spec paths = found.size + if every span in spans { span.start < wanted.end } { 0 } else { 1 }
+  claim cost.steps() <= 16 * halvings(spans.size) * paths + 1
+
+  root = spans.size / 2
+  if spans.is_empty() or reach[root] <= wanted.start { return }
+  proof halvings_rise(spans.size - root - 1, root)
+  prove spans == spans[..root] + [spans[root]] + spans[root + 1..]
+  add_shares(spans[..root], reach[..root], wanted, edit shares)
+  if spans[root].start >= wanted.end { return }
+  if share_of(spans[root], wanted) is some(share) { shares.push(share) }
+  add_shares(spans[root + 1..], reach[root + 1..], wanted, edit shares)
+}
+
+fn fill_reach(spans: [Span], edit reach: [Int]) {
+  proved require reach.size == spans.size
+  decreases spans.size
+  claim is_reach_of(spans, reach)
+
+  furthest = spans.max_by(span => span.end) else return
+  root = spans.size / 2
+  reach[root] = furthest.end
+  fill_reach(spans[..root], edit reach[..root])
+  fill_reach(spans[root + 1..], edit reach[root + 1..])
+}
+
+spec fn is_reach_of(spans: [Span], reach: [Int]) -> Bool {
+  if reach.size != spans.size { return false }
+  if spans.size == 0 { return true }
+  root = spans.size / 2
+  (every span in spans { span.end <= reach[root] })
+    and (any span in spans { span.end == reach[root] })
+    and is_reach_of(spans[..root], reach[..root])
+    and is_reach_of(spans[root + 1..], reach[root + 1..])
+}
+
+spec fn are_in_order(spans: [Span]) -> Bool {
+  every j in 0..spans.size {
+    every i in 0..j { spans[i].start <= spans[j].start }
+  }
+}
+
+proof fn halvings_rise(fewer: Int, more: Int) {
+  require fewer <= more
+  claim halvings(fewer) <= halvings(more)
+
+  if fewer > 0 { halvings_rise(fewer / 2, more / 2) }
 }
 
 // How many times a count can be halved before nothing is left. For a million, that's 20.
