@@ -33,3 +33,8 @@ test "the padded windows have to be countable too" {
   expect index.nth_padded(0)
     == Window { source: 0, offset: 0, size: 1, pad_before: Int.max_value() - 1 }
 }
+
+test "a flawed source gives no stretch that runs past its end" {
+  source = Source { length: 10, unusable: [Span { start: 20, end: 30 }] }
+  expect source.usable_stretches().all(stretch => stretch.end <= source.length)
+}
