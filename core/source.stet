@@ -105,7 +105,6 @@ pub fn Source.flaw(self) -> Flaw? {
 
 // Returns what's left between the unusable stretches, in order.
 pub fn Source.usable_stretches(self) -> List<Span> {
-  proved require @is_valid()
   claim every span in result { @is_stretch(span) }
   claim every j in 0..result.size {
     every i in 0..j { result[i].end < result[j].start }
