@@ -51,6 +51,7 @@ An excerpt is `pad_before` blanks, then `data[offset..offset + size]`, then `pad
 | `unreachable_events()` | The events that no window can be drawn around. |
 | `start_count()`, `nth_start(n)`, `padded_count()`, `nth_padded(n)` | Every window by number, to sweep them all or to choose in your own way. |
 | `starts_around(id)` | The numbers of the legal starts around an event. |
+| `source.flaw()`, `source.usable_stretches()` | What's wrong with one source, and its runs of usable positions. The second fails if it has a flaw. |
 
 `Index.new` refuses a window size below 1, a negative length, an empty event, a span that's backward or reaches outside its source, and more than 2^63 - 1 padded windows.
 

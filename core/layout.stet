@@ -26,7 +26,7 @@ pub fn Layout.new(take sources: List<Source>) -> Layout {
     invariant are_in_order(stretches)
     invariant usable_total(stretches) <= sources[..number].sum(each => each.length)
 
-    stretches.append(source.usable_stretches().map(span => Stretch { source: number, span }))
+    stretches.append(source.stretches().map(span => Stretch { source: number, span }))
   }
 
   Layout { sources, stretches }

@@ -104,7 +104,17 @@ pub fn Source.flaw(self) -> Flaw? {
 }
 
 // Returns what's left between the unusable stretches, in order.
-pub fn Source.usable_stretches(self) -> List<Span> {
+pub fn Source.usable_stretches(self) -> List<Span> fails Flaw {
+  claim succeeds == @is_valid()
+  claim if succeeds { result == @stretches() }
+
+  if @flaw() is some(flaw) { fail flaw }
+  @stretches()
+}
+
+// The same, for a source that's known to be valid. Nothing tests that, so it's not for importers.
+internal fn Source.stretches(self) -> List<Span> {
+  proved require @is_valid()
   claim every span in result { @is_stretch(span) }
   claim every j in 0..result.size {
     every i in 0..j { result[i].end < result[j].start }

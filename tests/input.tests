@@ -36,5 +36,5 @@ test "the padded windows have to be countable too" {
 
 test "a flawed source gives no stretch that runs past its end" {
   source = Source { length: 10, unusable: [Span { start: 20, end: 30 }] }
-  expect source.usable_stretches().all(stretch => stretch.end <= source.length)
+  expect source.usable_stretches() fails :bad_unusable(Span { start: 20, end: 30 })
 }
