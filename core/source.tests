@@ -25,3 +25,10 @@ test "a span has to run forward, inside its source" {
 expect Source { length: -1 }.flaw() == :negative_length
 expect Source { length: 10, events: [span(5, 5)] }.flaw() == :bad_event(span(5, 5))
 expect Source { length: 10, unusable: [span(0, 10)], events: [Span.at(9)] }.flaw() is none
+
+// A padded window's frame starts at `offset - pad_before`, which may be below 0.
+test "a span may start before position 0" {
+  frame = span(each(-3, -2), 5)
+  expect Span.at(3).overlap(frame) == 1 and frame.overlap(Span.at(3)) == 1
+  expect frame.size() == 5 - frame.start
+}
