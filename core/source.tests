@@ -32,3 +32,9 @@ test "a span may start before position 0" {
   expect Span.at(3).overlap(frame) == 1 and frame.overlap(Span.at(3)) == 1
   expect frame.size() == 5 - frame.start
 }
+
+test "size and overlap count positions, wherever the spans are" (a: i8, b: i8, c: i8, d: i8) {
+  positions = List.filled_by(256, n => n - 128).filter(position => a <= position < b)
+  expect span(a, b).overlap(span(c, d)) == positions.count(position => c <= position < d)
+  if a <= b { expect span(a, b).size() == positions.size }
+}
