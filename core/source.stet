@@ -11,7 +11,7 @@ pub fn Span.at(position: Int) -> Span {
 }
 
 pub fn Span.size(self) -> Int {
-  require 0 <= @start <= @end
+  require 0 <= i128(@end) - @start <= Int.max_value()
   claim result == range_list(@start, @end).size
 
   @end - @start
@@ -21,7 +21,7 @@ pub fn Span.has(self, position: Int) -> Bool { @start <= position < @end }
 
 // Counts the positions that are in both spans.
 pub fn Span.overlap(self, other: Span) -> Int {
-  require @start >= 0
+  require i128(min(@end, other.end)) - max(@start, other.start) <= Int.max_value()
   claim result == @count_in(other)
 
   proof count_inside(@start, @end, other)
