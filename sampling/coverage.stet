@@ -13,6 +13,11 @@ pub fn Index.chance(self, sampling: Sampling, source: Int, position: Int) -> Cha
     fails NoSuchPosition | NothingToDraw {
   claim fails == (not @has_position(source, position) or @is_empty(sampling))
   claim (fails NoSuchPosition) == not @has_position(source, position)
+  claim if fails NoSuchPosition { source: named_source, position: named_position } {
+    named_source == source and named_position == position
+  }
+
+  claim if fails NothingToDraw { sampling: named } { named == sampling }
 
   // It's the share of the windows that cover the position, or the mean of each event's share.
   claim if succeeds {
