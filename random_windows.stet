@@ -97,6 +97,9 @@ pub fn Index.new(take sources: List<Source>, window_size: Int) -> Index fails In
     result.sources() == old sources and result.window_size == window_size
   }
 
+  // The other claims are about the layout's sources, so this ties them to the caller's.
+  claim if succeeds { result.layout.sources == old sources }
+
   claim if succeeds { result.targets == result.reachable_events() }
   claim (fails :bad_window_size(_)) == (window_size < 1)
   claim if window_size >= 1 {
