@@ -93,6 +93,9 @@ pub type Index {
   claim every at, id in @targets { @target_starts.given[at] == @starts_around(id) }
 
 pub fn Index.new(take sources: List<Source>, window_size: Int) -> Index fails InvalidInput {
+  // The only recursion halves a list, so it's never deep.
+  claim never panics except ["deep recursion"]
+
   claim if succeeds {
     result.sources() == old sources and result.window_size == window_size
   }
@@ -144,6 +147,7 @@ pub fn Index.sources(self) -> [Source] { @layout.sources }
 
 // Draws one window. Draws are independent, so a window may come up again.
 pub fn Index.draw(self, sampling: Sampling, edit rng: Rng) -> Window fails NothingToDraw {
+  claim never panics
   claim if succeeds { @is_clear(result.source, result.offset, result.size) }
   claim if succeeds {
     result.pad_before + result.size + result.pad_after == @window_size

@@ -18,6 +18,7 @@ pub fn Index.starts_around(self, id: EventId) -> Span {
 // Lists the events that have no window around them, in order. Such an event has unusable positions,
 // or is in a stretch that's too short, and is never drawn.
 pub fn Index.unreachable_events(self) -> List<EventId> {
+  claim never panics
   claim every id: EventId {
     result.has(id) == (@has_event(id) and @starts_around(id).size() == 0)
   }

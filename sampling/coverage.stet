@@ -11,6 +11,7 @@ NoSuchPosition is Shown {
 // Returns the chance that one `draw` with this sampling covers a position. Padding covers nothing.
 pub fn Index.chance(self, sampling: Sampling, source: Int, position: Int) -> Chance
     fails NoSuchPosition | NothingToDraw {
+  claim never panics except [chances.divide, "deep recursion"]
   claim fails == (not @has_position(source, position) or @is_empty(sampling))
   claim (fails NoSuchPosition) == not @has_position(source, position)
   claim if fails NoSuchPosition { source: named_source, position: named_position } {

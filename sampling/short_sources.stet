@@ -14,6 +14,7 @@ ShortSource is Shown {
 
 // Lists the sources that have no legal start, in order.
 pub fn Index.short_sources(self) -> List<ShortSource> {
+  claim never panics
   claim every short in result { @is_true_report(short) }
   claim every source in 0..@layout.sources.size {
     @has_room(source) or any short in result { short.source == source }
