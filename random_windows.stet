@@ -113,7 +113,15 @@ pub fn Index.new(take sources: List<Source>, window_size: Int) -> Index fails In
     (old sources).get(number) is some(source) and source.has_flaw(flaw)
   }
 
-  // Only an astronomical archive has too many windows.
+  // Only an astronomical archive has too many windows. Each position has one, and padding adds
+  // more for each stretch, of which a source has at most one more than its unusable spans.
+  claim if fails :too_many_windows {
+    (old sources).sum(source => source.length)
+        + (old sources).sum(source => source.unusable.size + 1) * (window_size - 1)
+      > Int.max_value()
+  }
+
+  // Nor does it have more stretches than positions.
   claim if fails :too_many_windows {
     (old sources).sum(source => source.length) * window_size > Int.max_value()
   }

@@ -16,6 +16,7 @@ pub fn Layout.new(take sources: List<Source>) -> Layout {
   proved require every source in sources { source.is_valid() }
   claim result.sources == old sources
   claim usable_total(result.stretches) <= (old sources).sum(source => source.length)
+  claim result.stretches.size <= (old sources).sum(source => source.unusable.size + 1)
 
   var stretches = List<Stretch>()
   for number, source in sources {
@@ -25,6 +26,7 @@ pub fn Layout.new(take sources: List<Source>) -> Layout {
 
     invariant are_in_order(stretches)
     invariant usable_total(stretches) <= sources[..number].sum(each => each.length)
+    invariant stretches.size <= sources[..number].sum(each => each.unusable.size + 1)
 
     stretches.append(source.stretches().map(span => Stretch { source: number, span }))
   }

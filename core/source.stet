@@ -127,6 +127,7 @@ internal fn Source.stretches(self) -> List<Span> {
   }
 
   claim result.sum(span => span.end - span.start) <= @length
+  claim result.size <= @unusable.size + 1
 
   // An empty span marks nothing, so it mustn't split a stretch in two.
   var blocked = @unusable.filter(bad => bad.start < bad.end)

@@ -19,6 +19,9 @@ pub fn Tickets.of(stretches: [Stretch], extra: Int) -> Tickets? {
   claim if result is some(tickets) { tickets.are_for(stretches, extra) }
 
   claim if usable_total(stretches) * (max(extra, 0) + 1) <= Int.max_value() { result is not none }
+  claim if usable_total(stretches) + stretches.size * max(extra, 0) <= Int.max_value() {
+    result is not none
+  }
 
   proof blocks_are_bounded(stretches, extra)
   var bounds: List<Int> = [0], total = 0
@@ -59,6 +62,8 @@ proof fn blocks_are_bounded(stretches: [Stretch], extra: Int) {
   require every stretch in stretches { stretch.span.start < stretch.span.end }
   claim stretches.sum(each => block_size(each, extra))
     <= usable_total(stretches) * (max(extra, 0) + 1)
+  claim stretches.sum(each => block_size(each, extra))
+    <= usable_total(stretches) + stretches.size * max(extra, 0)
 
   if stretches.size > 0 { blocks_are_bounded(stretches[..stretches.size - 1], extra) }
 }

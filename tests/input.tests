@@ -38,3 +38,9 @@ test "a flawed source gives no stretch that runs past its end" {
   source = Source { length: 10, unusable: [Span { start: 20, end: 30 }] }
   expect source.usable_stretches() fails :bad_unusable(Span { start: 20, end: 30 })
 }
+
+test "positions may be nanoseconds, with a year's log and an hour's window" {
+  hour = 3600 * 1_000_000_000
+  index = Index.new([Source { length: 8760 * hour }], hour)
+  expect index.start_count() == 8759 * hour + 1 and index.padded_count() == 8761 * hour - 1
+}
