@@ -88,7 +88,8 @@ pub type Index {
   claim @window_size >= 1
   claim @starts.are_for(@layout.stretches, 1 - @window_size)
   claim @padded.are_for(@layout.stretches, @window_size - 1)
-  claim every id in @targets { @starts_around(id).size() > 0 }
+  claim every id: EventId { @targets.has(id) == (@starts_around(id).size() > 0) }
+  claim are_in_order(@targets)
   claim @target_starts.given.size == @targets.size
   claim every at, id in @targets { @target_starts.given[at] == @starts_around(id) }
 
@@ -103,7 +104,6 @@ pub fn Index.new(take sources: List<Source>, window_size: Int) -> Index fails In
   // The other claims are about the layout's sources, so this ties them to the caller's.
   claim if succeeds { result.layout.sources == old sources }
 
-  claim if succeeds { result.targets == result.reachable_events() }
   claim (fails :bad_window_size(_)) == (window_size < 1)
   claim if window_size >= 1 {
     (fails :bad_source(_, _)) == any source in old sources { not source.is_valid() }
@@ -135,19 +135,9 @@ pub fn Index.new(take sources: List<Source>, window_size: Int) -> Index fails In
   starts = Tickets.of(layout.stretches, 1 - window_size) else fail :too_many_windows
   padded = Tickets.of(layout.stretches, window_size - 1) else fail :too_many_windows
 
-  // The events' windows are found among the legal starts, so those are indexed first.
-  index = Index {
-    window_size,
-    layout,
-    starts,
-    padded,
-    targets: [],
-    target_starts: EventSpans.of([]),
-  }
-
-  targets = index.reachable_events()
-  target_starts = EventSpans.of(targets.map(id => index.starts_around(id)))
-  Index { ..index, targets, target_starts }
+  targets = reachable_events(layout, starts, window_size)
+  target_starts = EventSpans.of(targets.map(id => tickets_around(layout, starts, window_size, id)))
+  Index { window_size, layout, starts, padded, targets, target_starts }
 }
 
 // The sources, as they were given.
@@ -209,7 +199,7 @@ pub fn Index.is_empty(self, sampling: Sampling) -> Bool {
     :by_start => any source in 0..@layout.sources.size { @has_room(source) }
     :by_position => any source in 0..@layout.sources.size { @has_run(source, 1) }
     :around_event(id) => @has_window_around(id)
-    :around_any_event => @targets.size > 0
+    :around_any_event => any id: EventId { @has_window_around(id) }
   }
 
   proof starts_exist(self)

@@ -10,9 +10,18 @@ pub data EventId { source: Int, event: Int }
 pub fn Index.starts_around(self, id: EventId) -> Span {
   claim 0 <= result.start <= result.end <= @start_count()
 
-  event = @event(id) else return Span { start: 0, end: 0 }
-  ending_together = event.end - @window_size
-  @starts_between(id.source, min(event.start, ending_together), max(event.start, ending_together))
+  tickets_around(@layout, @starts, @window_size, id)
+}
+
+// This and `reachable_events` take an index's parts, since `Index.new` needs them to make one.
+fn tickets_around(layout: Layout, starts: Tickets, window_size: Int, id: EventId) -> Span {
+  require window_size >= 1 and starts.bounds.size == layout.stretches.size + 1
+  claim 0 <= result.start <= result.end <= starts.count()
+
+  event = find_event(layout.sources, id) else return Span { start: 0, end: 0 }
+  ending_together = event.end - window_size
+  first = min(event.start, ending_together)
+  starts.between(layout, id.source, first, max(event.start, ending_together))
 }
 
 // Lists the events that have no window around them, in order. Such an event has unusable positions,
@@ -25,26 +34,31 @@ pub fn Index.unreachable_events(self) -> List<EventId> {
 
   claim are_in_order(result)
 
-  @event_ids().filter(id => @starts_around(id).size() == 0)
+  event_ids(@layout.sources).filter(id => @starts_around(id).size() == 0)
 }
 
-fn Index.reachable_events(self) -> List<EventId> {
-  claim every id: EventId { result.has(id) == (@starts_around(id).size() > 0) }
+fn reachable_events(layout: Layout, starts: Tickets, window_size: Int) -> List<EventId> {
+  require window_size >= 1 and starts.bounds.size == layout.stretches.size + 1
+  claim every id: EventId {
+    result.has(id) == (tickets_around(layout, starts, window_size, id).size() > 0)
+  }
+
   claim are_in_order(result)
 
-  @event_ids().filter(id => @starts_around(id).size() > 0)
+  event_ids(layout.sources).filter(id => tickets_around(layout, starts, window_size, id).size() > 0)
 }
 
-fn Index.event_ids(self) -> List<EventId> {
-  claim every id: EventId { result.has(id) == @has_event(id) }
+fn event_ids(sources: [Source]) -> List<EventId> {
+  claim every id: EventId { result.has(id) == is_event_of(sources, id) }
   claim are_in_order(result)
 
   var ids = List<EventId>()
-  for number, source in @layout.sources {
+  for number, source in sources {
     for event in 0..source.events.size {
       invariant every id: EventId {
         ids.has(id)
-          == (@has_event(id) and (id.source < number or (id.source == number and id.event < event)))
+          == (is_event_of(sources, id)
+            and (id.source < number or (id.source == number and id.event < event)))
       }
 
       ids.push(EventId { source: number, event })
@@ -54,8 +68,8 @@ fn Index.event_ids(self) -> List<EventId> {
   ids
 }
 
-fn Index.event(self, id: EventId) -> Span? {
-  source = try @layout.sources.get(id.source)
+fn find_event(sources: [Source], id: EventId) -> Span? {
+  source = try sources.get(id.source)
   try source.events.get(id.event)
 }
 
@@ -76,8 +90,10 @@ fn Index.nth_around(self, id: EventId, n: Int) -> Window {
   Window { ..@nth_start(@starts_around(id).start + n), event: id.event }
 }
 
-pub spec fn Index.has_event(self, id: EventId) -> Bool {
-  0 <= id.source < @layout.sources.size and 0 <= id.event < @layout.sources[id.source].events.size
+pub spec fn Index.has_event(self, id: EventId) -> Bool { is_event_of(@layout.sources, id) }
+
+spec fn is_event_of(sources: [Source], id: EventId) -> Bool {
+  0 <= id.source < sources.size and 0 <= id.event < sources[id.source].events.size
 }
 
 // Whether the ids rise by source and then by event, so that none is there twice.

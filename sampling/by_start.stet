@@ -20,19 +20,7 @@ pub fn Index.nth_start(self, n: Int) -> Window {
 fn Index.starts_before(self, source: Int, offset: Int) -> Int {
   claim 0 <= result <= @start_count()
 
-  block = @layout.seek(source, offset)
-  first = @starts.bounds[block]
-  stretch = @layout.stretches.get(block) else return first
-  if not stretch.has(source, offset) { return first }
-  first + min(offset - stretch.span.start, @starts.bounds[block + 1] - first)
-}
-
-// Returns the numbers of a source's legal starts from `first` to `last`, including both.
-fn Index.starts_between(self, source: Int, first: Int, last: Int) -> Span {
-  require first <= last < Int.max_value()
-  claim 0 <= result.start <= result.end <= @start_count()
-
-  Span { start: @starts_before(source, first), end: @starts_before(source, last + 1) }
+  @starts.before(@layout, source, offset)
 }
 
 // No start has two numbers.

@@ -62,7 +62,7 @@ fn Index.has_position(self, source: Int, position: Int) -> Bool {
 fn Index.starts_covering(self, source: Int, position: Int) -> Span {
   require @has_position(source, position)
 
-  @starts_between(source, position - (@window_size - 1), position)
+  @starts.between(@layout, source, position - (@window_size - 1), position)
 }
 
 // Those starts' windows cover the position, and no others do.
