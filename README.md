@@ -68,7 +68,7 @@ These hold for every input and every window size.
 - The chance by start, by position or around a named event is exactly the share of those windows that cover the position, in lowest terms. The chance around any event is exactly the mean of that share over the events that have a window.
 - The sources that are reported are exactly those with no legal start, each with the first of its longest usable stretches. Both reports are in the order of the input, with no repeats.
 - Valid input is accepted whenever its total length, plus a window for each source and each unusable stretch, fits in an Int. An invalid source is refused, and the source that's named has the flaw that's named.
-- No index or sum in the package goes out of range.
+- No index or sum in the package goes out of range. Indexing, drawing and the reports don't panic, and a chance can only panic at the check on division below. Running out of memory or stack isn't covered, though the only recursion halves a list.
 
 **Where the proofs stop:** they take it that the `random` package's choices are even and independent, and they rely on the claims of `big`, `random` and std. They count windows, and say nothing of time or memory, except that finding the events for a chance takes a logarithmic number of steps for each that's found.
 

@@ -44,3 +44,14 @@ test "a draw fails only if nothing is usable" {
   blocked = Index.new([Source { length: 9, unusable: [span(0, 9)] }], 5)
   expect blocked.draw(:by_position, edit rng) fails NothingToDraw { sampling: :by_position }
 }
+
+// NOTES.md asks the owner whether this is wanted.
+test "each scrap of a damaged source has a window's worth of padded windows" {
+  second = 48_000
+  choppy = Source {
+    length: second,
+    unusable: List.filled_by(second / 2, k => span(2 * k, 2 * k + 1)),
+  }
+
+  expect Index.new([choppy], second).padded_count() == second / 2 * second
+}
