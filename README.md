@@ -70,7 +70,7 @@ These hold for every input and every window size.
 - Valid input is accepted whenever its total length, plus a window for each source and each unusable stretch, fits in an Int. An invalid source is refused, and the source that's named has the flaw that's named.
 - No index or sum in the package goes out of range. Indexing, drawing and the reports don't panic, and a chance can only panic at the check on division below. Running out of memory or stack isn't covered, though the only recursion halves a list.
 
-**Where the proofs stop:** they take it that the `random` package's choices are even and independent, and they rely on the claims of `big`, `random` and std. They count windows, and say nothing of time or memory, except that finding the events for a chance takes a logarithmic number of steps for each that's found.
+**Where the proofs stop:** they take it that the `random` package's choices are even and independent, and they rely on the claims of `big`, `random` and std. They count windows, and say nothing of time or memory.
 
 **Checked at run time:**
 - The arguments of `nth_start`, `nth_padded`, `Chance.of` and `Span`'s methods. One that's out of range panics.
@@ -79,4 +79,4 @@ These hold for every input and every window size.
 **Only tested:** that real draws come up as often as their chances say, that the chance around any event is in lowest terms, `to_float`, `Span.at`, and the wording of some messages.
 - tests/ compares the windows, reports and chances with a slow model that looks at every position, on generated sources with window sizes up to 9.
 - test/real_size.stet compares every window and every position's chance with a second model, on one set of awkward sources at sizes 1,023 and 48,000. It then counts a million draws of each kind, by position and by window. It also checks that draws spread evenly over a source of 3 × 2^61 positions.
-- test/large.stet runs the archive above.
+- test/large.stet runs the archive above. It also checks that a chance isn't slowed by a million events that can't cover its position, even under a long event.

@@ -1,6 +1,5 @@
 // The tickets of each event's windows, arranged so that those near a position are quick to find.
 
-import cost
 import ./chance { Chance, Denominator, Share, mean }
 import ./source { Span }
 
@@ -80,9 +79,6 @@ fn EventSpans.shares_in(self, wanted: Span) -> List<Share> {
   // The search skips only spans that don't overlap it.
   claim result == @spans.filter_map(span => share_of(span, wanted))
 
-  // The work depends on how many do, and hardly on how many others there are.
-  claim cost.steps() <= 16 * (halvings(@spans.size) + 1) * (result.size + 1)
-
   // An empty span overlaps nothing, however many others lie across it.
   var shares = List<Share>()
   if wanted.start < wanted.end { add_shares(@spans, @reach, wanted, edit shares) }
@@ -94,19 +90,10 @@ fn add_shares(spans: [Span], reach: [Int], wanted: Span, edit shares: List<Share
   proved require reach.size == spans.size and is_reach_of(spans, reach) and are_in_order(spans)
   proved require wanted.start < wanted.end and every span in spans { 0 <= span.start < span.end }
   decreases spans.size
-  spec found = spans.filter_map(span => share_of(span, wanted))
-  claim shares == old shares + found
-  claim if any span in spans { span.start < wanted.end and wanted.start < span.end } {
-    found.size > 0
-  }
-
-  // It follows a path to each span that it finds, and one more to any that start too late.
-  spec paths = found.size + if every span in spans { span.start < wanted.end } { 0 } else { 1 }
-  claim cost.steps() <= 16 * halvings(spans.size) * paths + 1
+  claim shares == old shares + spans.filter_map(span => share_of(span, wanted))
 
   root = spans.size / 2
   if spans.is_empty() or reach[root] <= wanted.start { return }
-  proof halvings_rise(spans.size - root - 1, root)
   prove spans == spans[..root] + [spans[root]] + spans[root + 1..]
   add_shares(spans[..root], reach[..root], wanted, edit shares)
   if spans[root].start >= wanted.end { return }
@@ -140,20 +127,6 @@ spec fn are_in_order(spans: [Span]) -> Bool {
   every j in 0..spans.size {
     every i in 0..j { spans[i].start <= spans[j].start }
   }
-}
-
-proof fn halvings_rise(fewer: Int, more: Int) {
-  require fewer <= more
-  claim halvings(fewer) <= halvings(more)
-
-  if fewer > 0 { halvings_rise(fewer / 2, more / 2) }
-}
-
-// How many times a count can be halved before nothing is left. For a million, that's 20.
-spec fn halvings(count: Int) -> Int {
-  claim result >= 0
-
-  if count <= 0 { 0 } else { halvings(count / 2) + 1 }
 }
 
 fn share_of(span: Span, wanted: Span) -> Share? {

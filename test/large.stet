@@ -73,6 +73,34 @@ fn check_long_event() {
   if under > without * 10 { panic("a long event slows the chances under it") }
 }
 
+// These events lie between two of the positions that are asked about, so they add no shares,
+// whether they're apart, overlapping, nested or at random.
+fn check_far_events() {
+  count = 1_000_000
+  gap = 10 * window_size * count
+  whole = Span { start: 0, end: 1000 * gap }
+  alone = time_chances(Source { length: whole.end, events: [whole] })
+
+  var rng = random.new(3)
+  first = 500 * gap + 2 * window_size
+  for shape in 0..4 {
+    events = List.filled_by(count, k => {
+      (start, size) = match shape {
+        0 => (2 * window_size * k, 1)
+        1 => (k, gap / 2)
+        2 => (k, gap / 2 - 2 * k)
+        else => (rng.below(gap / 4), rng.between(1, gap / 4))
+      }
+
+      Span { start: first + start, end: first + start + size }
+    })
+
+    among = time_chances(Source { length: whole.end, events: events + [whole] })
+    Log.line("1,000 chances: {alone.micros()} us, and among far events {among.micros()} us")
+    if among > alone * 10 { panic("far events slow a chance") }
+  }
+}
+
 // Takes the best of several runs, so that a busy machine doesn't count.
 fn time_chances(source: Source) -> Duration {
   index = Index.new([source], window_size)
@@ -110,4 +138,5 @@ fn main() {
   check_draws(index, "around events", :around_any_event)
   check_crowded_edge()
   check_long_event()
+  check_far_events()
 }
