@@ -1,22 +1,31 @@
 # Notes
 
 ## Open questions about the spec
-- **Does padding also go beside an unusable stretch?** We say yes. The positions there are neglected just as those at a source's ends are, so nothing else would be even.
-- **Is a source with no room for a window left out of padded draws?** We say no, since "evenly by covered position" means every usable position. It's still reported. The price is that scraps can crowd out good data: with windows of 48,000, a clean hour and one second whose every other sample is unusable, 87% of padded draws hold a single sample. Leaving out stretches shorter than a window would end that, and they'd never be covered.
-- **What is "around an event"?** The caller names an event, or we pick one, each as likely as any other. Then we pick one of the legal starts whose window holds all of it. If the event is longer than a window, the window lies inside it. These windows are never padded, and an event that has none is reported. So one unusable position inside an event that fits a window rules that event out.
-- **Should too many padded windows stop the other ways to draw?** We say yes: `Index.new` refuses more than 2^63 - 1 of them, even if the caller only draws by start or wants the short sources. A window size of `Int.max_value()` does that, and so does an hour in nanoseconds with 2.6 million stretches. The alternative is to refuse only the padded calls, each of which could then fail in a new way.
+None.
 
 ## Rules that must always hold
-1. No window crosses from one source into another, or includes an unusable position.
+1. However it's drawn, no window crosses from one source into another, or includes an unusable position.
 2. When drawing by start, every legal start is equally likely.
 3. When drawing with padding, every usable position is equally likely to be covered, however near an edge it is.
 4. A window that's drawn around an event holds that event, or lies inside one that's longer than a window, and no event is left out without being reported.
-5. The chance given for a position is exactly the chance that one draw covers it.
+5. The chance given for a position, by any way or mix, is exactly the chance that one such draw covers it.
 6. A source with no room for a window is reported, along with its longest usable stretch, and no other source is.
+7. A draw around a kind picks evenly among that kind's events that have a window, and never picks another event.
+8. No background window includes a position of an event or its margin, and every background start is equally likely. The margin affects nothing else.
+9. A source that has a legal start but no background start is reported, and no other source is in that report.
+10. A mix picks each part with the chance weight ÷ total. If a part whose weight isn't 0 has nothing to draw, every draw and chance of the mix is refused.
+11. A caller who uses no kinds, background or mixes gets the same windows for the same seed in every version.
 
 ## Other rules
+- Padding goes beside an unusable stretch, just as at a source's ends.
+- Padded draws include every usable stretch, however short, even in a source that's reported as having no room.
+- A window around an event is at a legal start, and is never padded. So one unusable position inside an event that fits a window rules that event out.
+- More than 2^63 - 1 padded windows refuses the whole index, even for a caller who never draws with padding.
 - An unusable stretch or an event that reaches outside its source is refused, and not trimmed, since it's probably in the wrong unit or on the wrong source.
 - An empty unusable stretch marks nothing. An empty event is refused.
 - An event that's listed twice counts as two events.
-- Asking for the chance of a position outside its source is refused. An unusable position's chance is 0.
+- A source lists either no kinds, or one entry for each event. Any other number is refused, since the labels have probably slipped.
+- The empty text is a kind like any other, and isn't the same as having no kind.
+- Asking for the chance of a position outside its source is refused, and that's the reason given even if there's also nothing to draw. An unusable position's chance is 0.
+- A mix with bad weights is refused as it's made, naming the first negative weight if it has one. One with an empty part can be made, and refuses its first draw or chance.
 - A draw that's refused leaves the generator as it was.

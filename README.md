@@ -45,6 +45,8 @@ Sources, events and positions count from 0, and a `Span` leaves out its `end`. S
 
 An excerpt is `pad_before` blanks, then `data[offset..offset + size]`, then `pad_after` blanks. The three add up to the window size, and only `:by_position` has blanks.
 
+Padded draws include every usable stretch, however short, so scraps can crowd out good data. With windows of 48,000, a clean hour and one second whose every other sample is unusable, 87% of padded draws hold a single sample. **If you don't want scraps in padded draws, mark them unusable.**
+
 | Other calls | |
 |-|-|
 | `short_sources()` | The sources with no room for a window, each with its longest usable stretch. Only `:by_position` draws from them. |

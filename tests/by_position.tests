@@ -45,7 +45,7 @@ test "a draw fails only if nothing is usable" {
   expect blocked.draw(:by_position, edit rng) fails NothingToDraw { sampling: :by_position }
 }
 
-// NOTES.md asks the owner whether this is wanted.
+// The owner wants this, and README.md says how to leave scraps out.
 test "each scrap of a damaged source has a window's worth of padded windows" {
   second = 48_000
   choppy = Source {
