@@ -15,6 +15,7 @@ must only panic explicitly
 part sampling/by_start
 part sampling/by_position
 part sampling/around_events
+part sampling/around_kinds
 part sampling/coverage
 part sampling/short_sources
 
@@ -35,6 +36,7 @@ pub type Sampling =
   | by_position  // Every usable position is equally likely to be covered, which takes padding.
   | around_event(EventId)  // Every legal start around this event is equally likely.
   | around_any_event  // The same, for an event that's chosen evenly among those that have a window.
+  | around_kind(Text)  // The same, among the events of this kind.
 
 // An excerpt is `pad_before` blanks, the source's `size` positions from `offset` on, and then
 // `pad_after` blanks. The three add up to the window size, and only :by_position has blanks.
@@ -73,6 +75,7 @@ NothingToDraw is Shown {
       :by_position => "no source has a usable position"
       :around_event(id) => "source {id.source} has no event {id.event} with a window around it"
       :around_any_event => "no event has a window around it"
+      :around_kind(kind) => "no event of the kind \"{kind}\" has a window around it"
     }
   }
 }
@@ -82,16 +85,14 @@ pub type Index {
   layout: Layout,
   starts: Tickets,
   padded: Tickets,
-  targets: List<EventId>,  // These are the events that have a window around them.
-  target_starts: EventSpans,
+  targets: Targets,                  // These are the events that have a window around them.
+  kind_targets: Map<Text, Targets>,  // A kind is only here if some of them are of that kind.
 }
   claim @window_size >= 1
   claim @starts.are_for(@layout.stretches, 1 - @window_size)
   claim @padded.are_for(@layout.stretches, @window_size - 1)
-  claim every id: EventId { @targets.has(id) == (@starts_around(id).size() > 0) }
-  claim are_in_order(@targets)
-  claim @target_starts.given.size == @targets.size
-  claim every at, id in @targets { @target_starts.given[at] == @starts_around(id) }
+  claim every id: EventId { @targets.ids.has(id) == (@starts_around(id).size() > 0) }
+  claim every at, id in @targets.ids { @targets.starts.given[at] == @starts_around(id) }
 
 pub fn Index.new(take sources: List<Source>, window_size: Int) -> Index fails InvalidInput {
   // The only recursion halves a list, so it's never deep.
@@ -135,9 +136,11 @@ pub fn Index.new(take sources: List<Source>, window_size: Int) -> Index fails In
   starts = Tickets.of(layout.stretches, 1 - window_size) else fail :too_many_windows
   padded = Tickets.of(layout.stretches, window_size - 1) else fail :too_many_windows
 
-  targets = reachable_events(layout, starts, window_size)
-  target_starts = EventSpans.of(targets.map(id => tickets_around(layout, starts, window_size, id)))
-  Index { window_size, layout, starts, padded, targets, target_starts }
+  ids = reachable_events(layout, starts, window_size)
+  around = ids.map(id => tickets_around(layout, starts, window_size, id))
+  kind_targets = targets_by_kind(layout.sources, ids, around)
+  targets = Targets { ids, starts: EventSpans.of(around) }
+  Index { window_size, layout, starts, padded, targets, kind_targets }
 }
 
 // The sources, as they were given.
@@ -155,26 +158,27 @@ pub fn Index.draw(self, sampling: Sampling, edit rng: Rng) -> Window fails Nothi
   claim if fails NothingToDraw { sampling: named } { named == sampling }
 
   // The generator chooses once among all the windows, and its answer is used as it is.
-  claim if succeeds and sampling is not :around_any_event {
+  claim if succeeds and sampling is not (:around_any_event | :around_kind(_)) {
     Rng.below.calls.size == 1
       and any Rng.below(_, count) returned n {
         match sampling {
           :by_start => count == @start_count() and result == @nth_start(n)
           :by_position => count == @padded_count() and result == @nth_padded(n)
           :around_event(id) => count == @starts_around(id).size() and result == @nth_around(id, n)
-          :around_any_event => false
+          :around_any_event | :around_kind(_) => false
         }
       }
   }
 
   // Or it chooses once among the events, and then once among that event's windows.
-  claim if succeeds and sampling is :around_any_event {
+  claim if succeeds and sampling is :around_any_event | :around_kind(_) {
+    spec ids = @events_to_choose(sampling)
     Rng.below.calls.size == 2
       and any Rng.below(_, events) returned chosen {
-        events == @targets.size
+        events == ids.size
           and last Rng.below(_, count) returned n
-          and count == @starts_around(@targets[chosen]).size()
-          and result == @nth_around(@targets[chosen], n)
+          and count == @starts_around(ids[chosen]).size()
+          and result == @nth_around(ids[chosen], n)
       }
   }
 
@@ -188,7 +192,8 @@ pub fn Index.draw(self, sampling: Sampling, edit rng: Rng) -> Window fails Nothi
     :by_start => @nth_start(rng.below(@start_count()))
     :by_position => @nth_padded(rng.below(@padded_count()))
     :around_event(id) => @draw_around(id, edit rng)
-    :around_any_event => @draw_around(@targets[rng.below(@targets.size)], edit rng)
+    :around_any_event => @draw_among(@targets, edit rng)
+    :around_kind(kind) => @draw_among(@kind_targets[kind], edit rng)
   }
 }
 
@@ -200,6 +205,7 @@ pub fn Index.is_empty(self, sampling: Sampling) -> Bool {
     :by_position => any source in 0..@layout.sources.size { @has_run(source, 1) }
     :around_event(id) => @has_window_around(id)
     :around_any_event => any id: EventId { @has_window_around(id) }
+    :around_kind(kind) => any id: EventId { @has_window_around(id) and @is_of_kind(id, kind) }
   }
 
   proof starts_exist(self)
@@ -211,7 +217,8 @@ pub fn Index.is_empty(self, sampling: Sampling) -> Bool {
     :by_start => @start_count() == 0
     :by_position => @padded_count() == 0
     :around_event(id) => @starts_around(id).size() == 0
-    :around_any_event => @targets.is_empty()
+    :around_any_event => @targets.ids.is_empty()
+    :around_kind(kind) => not @kind_targets.has(kind)
   }
 }
 
@@ -243,12 +250,19 @@ spec fn Index.is_drawn_from(
       (n, rest) = choice(before, @starts_around(id).size())
       window == @nth_around(id, n) and identical(after, rest)
     }
-    :around_any_event => {
-      (chosen, between) = choice(before, @targets.size)
-      (n, rest) = choice(between, @starts_around(@targets[chosen]).size())
-      window == @nth_around(@targets[chosen], n) and identical(after, rest)
+    :around_any_event | :around_kind(_) => {
+      ids = @events_to_choose(sampling)
+      (chosen, between) = choice(before, ids.size)
+      (n, rest) = choice(between, @starts_around(ids[chosen]).size())
+      window == @nth_around(ids[chosen], n) and identical(after, rest)
     }
   }
+}
+
+// The events that a draw around any event, or around a kind, first chooses among.
+spec fn Index.events_to_choose(self, sampling: Sampling) -> [EventId] {
+  :around_kind(kind) = sampling else return @targets.ids
+  if @kind_targets.get(kind) is some(targets) { targets.ids } else { [] }
 }
 
 // Returns what `Rng.below` would, and the generator after it. A claim can't call that itself.

@@ -40,7 +40,12 @@ Span is Shown {
 
 // A recording, a log or a document, whose positions count from 0. The spans may come in any order,
 // and may overlap.
-pub data Source { length: Int, unusable: List<Span> = [], events: List<Span> = [] }
+pub data Source {
+  length: Int,
+  unusable: List<Span> = [],
+  events: List<Span> = [],
+  kinds: List<Text?> = [],  // This has each event's kind, or is empty if none of them has one.
+}
 
 pub spec fn Source.is_usable(self, position: Int) -> Bool {
   0 <= position < @length and every bad in @unusable { not (bad.start <= position < bad.end) }
@@ -62,12 +67,13 @@ pub spec fn Source.is_stretch(self, span: Span) -> Bool {
 pub spec fn Source.is_valid(self) -> Bool {
   @length >= 0
     and (every bad in @unusable { 0 <= bad.start <= bad.end <= @length })
-    and every event in @events { 0 <= event.start < event.end <= @length }
+    and (every event in @events { 0 <= event.start < event.end <= @length })
+    and (@kinds.size == 0 or @kinds.size == @events.size)
 }
 
 // What's wrong with a source. A span that reaches outside its source is probably in the wrong unit
 // or on the wrong source, so trimming it would let the positions that it meant be drawn.
-pub type Flaw = negative_length | bad_unusable(Span) | bad_event(Span)
+pub type Flaw = negative_length | bad_unusable(Span) | bad_event(Span) | unmatched_kinds
 
 Flaw is Shown {
   fn text(self) -> Text {
@@ -75,6 +81,7 @@ Flaw is Shown {
       :negative_length => "its length is negative"
       :bad_unusable(span) => "the unusable stretch {span} is backward or reaches outside it"
       :bad_event(span) => "the event {span} is empty, is backward or reaches outside it"
+      :unmatched_kinds => "it lists kinds, but not one for each event"
     }
   }
 }
@@ -84,6 +91,7 @@ pub spec fn Source.has_flaw(self, flaw: Flaw) -> Bool {
     :negative_length => @length < 0
     :bad_unusable(bad) => @unusable.has(bad) and not (0 <= bad.start <= bad.end <= @length)
     :bad_event(event) => @events.has(event) and not (0 <= event.start < event.end <= @length)
+    :unmatched_kinds => @kinds.size != 0 and @kinds.size != @events.size
   }
 }
 
@@ -100,6 +108,7 @@ pub fn Source.flaw(self) -> Flaw? {
     if not (0 <= event.start < event.end <= @length) { return :bad_event(event) }
   }
 
+  if not @kinds.is_empty() and @kinds.size != @events.size { return :unmatched_kinds }
   none
 }
 

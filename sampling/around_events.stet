@@ -6,6 +6,11 @@ part of random_windows
 // Names `sources[source].events[event]`.
 pub data EventId { source: Int, event: Int }
 
+// Events to choose among, and the numbers of the legal starts around each.
+type Targets { ids: List<EventId>, starts: EventSpans }
+  claim are_in_order(@ids)
+  claim @starts.given.size == @ids.size
+
 // Returns the numbers of the legal starts around an event. There are none if there's no such event.
 pub fn Index.starts_around(self, id: EventId) -> Span {
   claim 0 <= result.start <= result.end <= @start_count()
@@ -71,6 +76,12 @@ fn event_ids(sources: [Source]) -> List<EventId> {
 fn find_event(sources: [Source], id: EventId) -> Span? {
   source = try sources.get(id.source)
   try source.events.get(id.event)
+}
+
+fn Index.draw_among(self, targets: Targets, edit rng: Rng) -> Window {
+  proved require targets.ids.size > 0 and every id in targets.ids { @starts_around(id).size() > 0 }
+
+  @draw_around(targets.ids[rng.below(targets.ids.size)], edit rng)
 }
 
 fn Index.draw_around(self, id: EventId, edit rng: Rng) -> Window {

@@ -32,11 +32,15 @@ pub fn Index.chance(self, sampling: Sampling, source: Int, position: Int) -> Cha
         spec around = @starts_around(id)
         result.equals(around.overlap(@starts_covering(source, position)), around.size())
       }
-      :around_any_event => @target_starts.is_chance_of(@starts_covering(source, position), result)
+      :around_any_event => @targets.starts.is_chance_of(@starts_covering(source, position), result)
+      :around_kind(kind) =>
+        @kind_targets[kind].starts.is_chance_of(@starts_covering(source, position), result)
     }
   }
 
-  claim if succeeds and sampling is not :around_any_event { result.is_in_lowest_terms() }
+  claim if succeeds and sampling is not (:around_any_event | :around_kind(_)) {
+    result.is_in_lowest_terms()
+  }
 
   if not @has_position(source, position) { fail NoSuchPosition { source, position } }
   if @is_empty(sampling) { fail NothingToDraw { sampling } }
@@ -47,7 +51,8 @@ pub fn Index.chance(self, sampling: Sampling, source: Int, position: Int) -> Cha
       around = @starts_around(id)
       Chance.of(around.overlap(@starts_covering(source, position)), around.size())
     }
-    :around_any_event => @target_starts.chance_of(@starts_covering(source, position))
+    :around_any_event => @targets.starts.chance_of(@starts_covering(source, position))
+    :around_kind(kind) => @kind_targets[kind].starts.chance_of(@starts_covering(source, position))
   }
 }
 

@@ -25,11 +25,12 @@ fn awkward_sources(size: Int) -> List<Source> {
         span(size / 4, half),
         Span.at(6 * size - 1),  // It's in a stretch that's too short.
       ],
+      kinds: ["owl", "rain", "owl", "owl", none, "bat"],
     },
     Source { length: size - 1 },
     Source { length: 0 },
     Source { length: size, events: [span(0, size)] },
-    Source { length: size + half + 1, events: [span(half, size + 7)] },
+    Source { length: size + half + 1, events: [span(half, size + 7)], kinds: ["owl"] },
   ]
 }
 
@@ -45,7 +46,7 @@ fn check_windows(index: Index, sampling: Sampling, groups: [List<Window>]) {
         event: id.event,
       })
     }
-    :around_any_event => return
+    :around_any_event | :around_kind(_) => return
   }
 
   if numbered != groups.flat_map(group => group) {

@@ -18,6 +18,15 @@ pub fn outcomes(sources: [Source], size: Int, sampling: Sampling) -> List<List<W
     :around_any_event => {
       for id in event_ids(sources) { groups.push(windows_around(sources, legal, id)) }
     }
+    :around_kind(kind) => {
+      for source, described in sources {
+        for event, label in described.kinds {
+          if label == kind {
+            groups.push(windows_around(sources, legal, EventId { source, event }))
+          }
+        }
+      }
+    }
   }
 
   groups.filter(group => not group.is_empty())
@@ -26,6 +35,10 @@ pub fn outcomes(sources: [Source], size: Int, sampling: Sampling) -> List<List<W
 pub fn samplings(sources: [Source]) -> List<Sampling> {
   var all: List<Sampling> = [:by_start, :by_position, :around_any_event]
   for id in event_ids(sources) { all.push(:around_event(id)) }
+  for label in sources.flat_map(source => source.kinds) {
+    if label is some(kind) { all.push_unique(:around_kind(kind)) }
+  }
+
   all
 }
 

@@ -45,6 +45,7 @@ test "every position's chance is the model's" (sketches: List<Sketch>, size: Win
   index = Index.new(sources, size)
   var samplings: List<Sampling> = [:by_start, :by_position, :around_any_event]
   for id in model.event_ids(sources) { samplings.push(:around_event(id)) }
+  for kind in model.kinds { samplings.push(:around_kind(kind)) }
 
   for sampling in samplings {
     groups = model.outcomes(sources, size, sampling)

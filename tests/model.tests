@@ -1,14 +1,21 @@
 // A slow, plain version of the package, written from the spec. It looks at every position, and
 // calls none of the package's functions.
 
-import random_windows { EventId, Sampling, ShortSource, Source, Span, Window }
+import random_windows { EventId, KindCount, Sampling, ShortSource, Source, Span, Window }
 
 pub fn span(start: Int, end: Int) -> Span { Span { start, end } }
 
 // Generated sources are small, so that their spans often touch and overlap.
 pub type Length = Int where 0 <= it <= 24
 pub type WindowSize = Int where 1 <= it <= 9
-pub data Sketch { length: Length, unusable: List<(Length, Length)>, events: List<(Length, Length)> }
+
+pub data Sketch {
+  length: Length,
+  unusable: List<(Length, Length)>,
+  events: List<(Length, Length, u8)>,
+}
+
+pub const kinds: List<Text> = ["owl", "Owl", ""]
 
 pub fn sources_from(sketches: [Sketch]) -> List<Source> {
   sketches.map(sketch => {
@@ -18,12 +25,20 @@ pub fn sources_from(sketches: [Sketch]) -> List<Source> {
       span(start, min(start + size % 5, length))
     })
 
-    events = sketch.events.first_items(if length == 0 { 0 } else { 5 }).map(((at, size)) => {
+    marks = sketch.events.first_items(if length == 0 { 0 } else { 5 })
+    events = marks.map(((at, size, _)) => {
       start = at % length
       span(start, min(start + 1 + size % 12, length))
     })
 
-    Source { length, unusable, events }
+    // One event in four has no kind.
+    labels: List<Text?> = marks.map(mark => copy kinds.get(mark.2 % 4))
+    Source {
+      length,
+      unusable,
+      events,
+      kinds: if labels.all(label => label is none) { [] } else { labels },
+    }
   })
 }
 
@@ -98,6 +113,25 @@ pub fn event_ids(sources: [Source]) -> List<EventId> {
   ids
 }
 
+fn events_of_kind(sources: [Source], kind: Text) -> List<EventId> {
+  event_ids(sources).filter(id => {
+    labels = sources[id.source].kinds
+    not labels.is_empty() and labels[id.event] == kind
+  })
+}
+
+pub fn kind_counts(sources: [Source], size: Int) -> List<KindCount> {
+  var counts = List<KindCount>()
+  for label in sources.flat_map(source => source.kinds) {
+    kind = label else continue
+    ids = events_of_kind(sources, kind)
+    with_window = ids.count(id => not windows_around(sources, size, id).is_empty())
+    counts.push_unique(KindCount { kind, events: ids.size, with_window })
+  }
+
+  counts
+}
+
 // The legal windows that have as much of an event as a window could hold.
 pub fn windows_around(sources: [Source], size: Int, id: EventId) -> List<Window> {
   event = sources[id.source].events[id.event]
@@ -122,6 +156,7 @@ pub fn outcomes(sources: [Source], size: Int, sampling: Sampling) -> List<List<W
     :by_position => [padded_windows(sources, size)]
     :around_event(id) => [windows_around(sources, size, id)]
     :around_any_event => event_ids(sources).map(id => windows_around(sources, size, id))
+    :around_kind(kind) => events_of_kind(sources, kind).map(id => windows_around(sources, size, id))
   }
 
   groups.filter(group => not group.is_empty())

@@ -1,0 +1,63 @@
+import random
+import random_windows { Chance, Index, KindCount, NothingToDraw, Source, Span }
+import ./model { Sketch, WindowSize }
+import ./survey
+
+test "the kinds are listed in order of first appearance, even one that has no window" {
+  expect survey.index().kinds() == [
+    KindCount { kind: "owl", events: 2, with_window: 2 },
+    KindCount { kind: "bat", events: 1, with_window: 0 },
+    KindCount { kind: "frog", events: 1, with_window: 1 },
+  ]
+}
+
+expect "{survey.index().kinds()[1]}" == "\"bat\": 1 event, 0 with a window"
+
+test "an owl with one window is drawn as often as an owl with three" {
+  index = survey.index()
+  var rng = random.new(1), counts = Map<(Int, Int?, Int), Int>()
+  for _ in 0..6000 {
+    window = index.draw(:around_kind("owl"), edit rng)
+    counts.increment((window.source, window.event, window.offset))
+  }
+
+  // The counts' standard deviations are 39 and 29.
+  expect counts.size == 4 and 2850 < (counts.get((0, 3, 26)) else 0) < 3150
+  expect [3, 4, 5].all(offset => 890 < (counts.get((0, 0, offset)) else 0) < 1110)
+}
+
+expect survey.index().chance(:around_kind("owl"), 0, 4) == Chance.of(1, 3)
+expect survey.index().chance(:around_kind("owl"), 0, 20) == Chance.of(0, 1)
+
+// Source 1's event has no kind, so it isn't of the kind "".
+test "a kind that has no window, or isn't spelt exactly, is refused" {
+  index = survey.index()
+  kind: Text = each("bat", "Owl", "owl ", "")
+  var rng = random.new(1), untouched = random.new(1)
+  expect index.draw(:around_kind(kind), edit rng) fails NothingToDraw { .. }
+  expect index.chance(:around_kind(kind), 0, 4) fails NothingToDraw { .. }
+  expect rng.next() == untouched.next()
+}
+
+expect survey.index().chance(:around_any_event, 1, 2) == Chance.of(1, 4)
+
+test "a source lists no kinds, or one for each event" {
+  count = each(1, 3)
+  source = Source { length: 9, events: [Span.at(1), Span.at(5)], kinds: List.filled(count, "owl") }
+  expect Index.new([source], 4) fails :bad_source(0, :unmatched_kinds)
+}
+
+test "the kinds and their windows are the model's" (sketches: List<Sketch>, size: WindowSize) {
+  sources = model.sources_from(sketches.first_items(4))
+  index = Index.new(sources, size)
+  expect index.kinds() == model.kind_counts(sources, size)
+
+  var rng = random.new(1)
+  for kind in model.kinds {
+    expected = model.outcomes(sources, size, :around_kind(kind)).flat_map(group => group)
+    expect index.is_empty(:around_kind(kind)) == expected.is_empty()
+    for _ in expected {
+      expect expected.has(index.draw(:around_kind(kind), edit rng))
+    }
+  }
+}
