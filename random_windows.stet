@@ -16,6 +16,7 @@ part sampling/by_start
 part sampling/by_position
 part sampling/around_events
 part sampling/around_kinds
+part sampling/background
 part sampling/coverage
 part sampling/short_sources
 
@@ -37,6 +38,8 @@ pub type Sampling =
   | around_event(EventId)  // Every legal start around this event is equally likely.
   | around_any_event  // The same, for an event that's chosen evenly among those that have a window.
   | around_kind(Text)  // The same, among the events of this kind.
+  // Every legal start that keeps clear of the events and their margins is equally likely.
+  | background
 
 // An excerpt is `pad_before` blanks, the source's `size` positions from `offset` on, and then
 // `pad_after` blanks. The three add up to the window size, and only :by_position has blanks.
@@ -54,12 +57,17 @@ pub fn Window.covers(self, source: Int, position: Int) -> Bool {
 }
 
 // Why an index couldn't be made.
-pub type InvalidInput = bad_window_size(Int) | bad_source(Int, Flaw) | too_many_windows
+pub type InvalidInput =
+  | bad_window_size(Int)
+  | bad_margin(Int)
+  | bad_source(Int, Flaw)
+  | too_many_windows
 
 InvalidInput is Shown {
   fn text(self) -> Text {
     match self {
       :bad_window_size(size) => "the window size is {size}, but has to be at least 1"
+      :bad_margin(margin) => "the margin is {margin}, but can't be negative"
       :bad_source(source, flaw) => "source {source} is invalid: {flaw}"
       :too_many_windows => "there are more than {Int.max_value()} windows to choose from"
     }
@@ -76,17 +84,21 @@ NothingToDraw is Shown {
       :around_event(id) => "source {id.source} has no event {id.event} with a window around it"
       :around_any_event => "no event has a window around it"
       :around_kind(kind) => "no event of the kind \"{kind}\" has a window around it"
+      :background => "no source has room for a background window"
     }
   }
 }
 
 pub type Index {
   pub readonly window_size: Int,
+  pub readonly margin: Int,
   layout: Layout,
   starts: Tickets,
   padded: Tickets,
   targets: Targets,                  // These are the events that have a window around them.
   kind_targets: Map<Text, Targets>,  // A kind is only here if some of them are of that kind.
+  background: Layout,
+  background_starts: Tickets,
 }
   claim @window_size >= 1
   claim @starts.are_for(@layout.stretches, 1 - @window_size)
@@ -94,19 +106,24 @@ pub type Index {
   claim every id: EventId { @targets.ids.has(id) == (@starts_around(id).size() > 0) }
   claim every at, id in @targets.ids { @targets.starts.given[at] == @starts_around(id) }
 
-pub fn Index.new(take sources: List<Source>, window_size: Int) -> Index fails InvalidInput {
+// Background keeps `margin` positions away from each event, on both sides.
+pub fn Index.new(take sources: List<Source>, window_size: Int, margin: Int = 0) -> Index
+    fails InvalidInput {
   // The only recursion halves a list, so it's never deep.
   claim never panics except ["deep recursion"]
 
   claim if succeeds {
-    result.sources() == old sources and result.window_size == window_size
+    result.sources() == old sources
+      and result.window_size == window_size
+      and result.margin == margin
   }
 
   // The other claims are about the layout's sources, so this ties them to the caller's.
   claim if succeeds { result.layout.sources == old sources }
 
   claim (fails :bad_window_size(_)) == (window_size < 1)
-  claim if window_size >= 1 {
+  claim (fails :bad_margin(_)) == (window_size >= 1 and margin < 0)
+  claim if window_size >= 1 and margin >= 0 {
     (fails :bad_source(_, _)) == any source in old sources { not source.is_valid() }
   }
 
@@ -128,6 +145,7 @@ pub fn Index.new(take sources: List<Source>, window_size: Int) -> Index fails In
   }
 
   if window_size < 1 { fail :bad_window_size(window_size) }
+  if margin < 0 { fail :bad_margin(margin) }
   for number, source in sources {
     if source.flaw() is some(flaw) { fail :bad_source(number, flaw) }
   }
@@ -140,7 +158,20 @@ pub fn Index.new(take sources: List<Source>, window_size: Int) -> Index fails In
   around = ids.map(id => tickets_around(layout, starts, window_size, id))
   kind_targets = targets_by_kind(layout.sources, ids, around)
   targets = Targets { ids, starts: EventSpans.of(around) }
-  Index { window_size, layout, starts, padded, targets, kind_targets }
+
+  background = layout.background(margin)
+  background_starts = Tickets.of(background.stretches, 1 - window_size) else fail :too_many_windows
+  Index {
+    window_size,
+    margin,
+    layout,
+    starts,
+    padded,
+    targets,
+    kind_targets,
+    background,
+    background_starts,
+  }
 }
 
 // The sources, as they were given.
@@ -165,6 +196,7 @@ pub fn Index.draw(self, sampling: Sampling, edit rng: Rng) -> Window fails Nothi
           :by_start => count == @start_count() and result == @nth_start(n)
           :by_position => count == @padded_count() and result == @nth_padded(n)
           :around_event(id) => count == @starts_around(id).size() and result == @nth_around(id, n)
+          :background => count == @background_count() and result == @nth_background(n)
           :around_any_event | :around_kind(_) => false
         }
       }
@@ -194,6 +226,7 @@ pub fn Index.draw(self, sampling: Sampling, edit rng: Rng) -> Window fails Nothi
     :around_event(id) => @draw_around(id, edit rng)
     :around_any_event => @draw_among(@targets, edit rng)
     :around_kind(kind) => @draw_among(@kind_targets[kind], edit rng)
+    :background => @nth_background(rng.below(@background_count()))
   }
 }
 
@@ -206,6 +239,9 @@ pub fn Index.is_empty(self, sampling: Sampling) -> Bool {
     :around_event(id) => @has_window_around(id)
     :around_any_event => any id: EventId { @has_window_around(id) }
     :around_kind(kind) => any id: EventId { @has_window_around(id) and @is_of_kind(id, kind) }
+    :background => any source in 0..@layout.sources.size {
+      @has_background_run(source, @window_size)
+    }
   }
 
   proof starts_exist(self)
@@ -219,6 +255,7 @@ pub fn Index.is_empty(self, sampling: Sampling) -> Bool {
     :around_event(id) => @starts_around(id).size() == 0
     :around_any_event => @targets.ids.is_empty()
     :around_kind(kind) => not @kind_targets.has(kind)
+    :background => @background_count() == 0
   }
 }
 
@@ -249,6 +286,10 @@ spec fn Index.is_drawn_from(
     :around_event(id) => {
       (n, rest) = choice(before, @starts_around(id).size())
       window == @nth_around(id, n) and identical(after, rest)
+    }
+    :background => {
+      (n, rest) = choice(before, @background_count())
+      window == @nth_background(n) and identical(after, rest)
     }
     :around_any_event | :around_kind(_) => {
       ids = @events_to_choose(sampling)

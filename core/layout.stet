@@ -34,6 +34,13 @@ pub fn Layout.new(take sources: List<Source>) -> Layout {
   Layout { sources, stretches }
 }
 
+// Returns the layout of what's left once each event has barred its positions and a margin.
+pub fn Layout.background(self, margin: Int) -> Layout {
+  proved require margin >= 0
+
+  Layout.new(@sources.map(source => source.background(margin)))
+}
+
 // Returns the place in the list of the stretch that holds a position, or else of the next one.
 pub fn Layout.seek(self, source: Int, position: Int) -> Size {
   claim result <= @stretches.size

@@ -64,6 +64,11 @@ pub spec fn Source.is_stretch(self, span: Span) -> Bool {
     and not @is_usable(span.end)
 }
 
+// Whether a position is in an event, or within `margin` of one.
+pub spec fn Source.is_barred(self, position: Int, margin: Int) -> Bool {
+  any event in @events { event.start - margin <= position < event.end + margin }
+}
+
 pub spec fn Source.is_valid(self) -> Bool {
   @length >= 0
     and (every bad in @unusable { 0 <= bad.start <= bad.end <= @length })
@@ -161,6 +166,18 @@ internal fn Source.stretches(self) -> List<Span> {
 
   if start < @length { stretches.push(Span { start, end: @length }) }
   stretches
+}
+
+// Returns a source whose usable positions are those of this one that no event bars.
+internal fn Source.background(self, margin: Int) -> Source {
+  proved require @is_valid() and margin >= 0
+
+  barred = @events.map(event => Span {
+    start: event.start - min(margin, event.start),
+    end: event.end + min(margin, @length - event.end),
+  })
+
+  Source { length: @length, unusable: @unusable + barred }
 }
 
 proof fn count_inside(start: Int, end: Int, span: Span) {

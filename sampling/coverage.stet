@@ -32,6 +32,8 @@ pub fn Index.chance(self, sampling: Sampling, source: Int, position: Int) -> Cha
         spec around = @starts_around(id)
         result.equals(around.overlap(@starts_covering(source, position)), around.size())
       }
+      :background =>
+        result.equals(@background_covering(source, position).size(), @background_count())
       :around_any_event => @targets.starts.is_chance_of(@starts_covering(source, position), result)
       :around_kind(kind) =>
         @kind_targets[kind].starts.is_chance_of(@starts_covering(source, position), result)
@@ -53,6 +55,7 @@ pub fn Index.chance(self, sampling: Sampling, source: Int, position: Int) -> Cha
     }
     :around_any_event => @targets.starts.chance_of(@starts_covering(source, position))
     :around_kind(kind) => @kind_targets[kind].starts.chance_of(@starts_covering(source, position))
+    :background => Chance.of(@background_covering(source, position).size(), @background_count())
   }
 }
 

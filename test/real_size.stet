@@ -31,6 +31,13 @@ fn awkward_sources(size: Int) -> List<Source> {
     Source { length: 0 },
     Source { length: size, events: [span(0, size)] },
     Source { length: size + half + 1, events: [span(half, size + 7)], kinds: ["owl"] },
+
+    // It has background on both sides of an event, whose margin runs on across a dropout.
+    Source {
+      length: 3 * size,
+      unusable: [Span.at(size + half + 5)],
+      events: [Span.at(size + half)],
+    },
   ]
 }
 
@@ -46,6 +53,7 @@ fn check_windows(index: Index, sampling: Sampling, groups: [List<Window>]) {
         event: id.event,
       })
     }
+    :background => List.filled_by(index.background_count(), n => index.nth_background(n))
     :around_any_event | :around_kind(_) => return
   }
 
@@ -125,8 +133,10 @@ fn check_evenness(sampling: Sampling, groups: [List<Window>], draws: [Window]) {
 // a remainder or scaled a float would be far from that.
 fn check_huge_source(edit rng: random.Rng) {
   third = 1 << 61
-  index = Index.new([Source { length: 3 * third, events: [span(0, 3 * third)] }], 48_000)
-  for sampling in sweep.samplings(index.sources()) {
+  rainy = Source { length: 3 * third, events: [span(0, 3 * third)], kinds: ["rain"] }
+  for sampling in sweep.samplings([rainy]) {
+    source = if sampling is :background { Source { length: 3 * third } } else { rainy }
+    index = Index.new([source], 48_000)
     offsets = List.filled_by(draw_count, _ => index.draw(sampling, edit rng).offset)
     for part in 0..3 {
       if not is_plausible(offsets.count(offset => offset / third == part), 1.0 / 3.0) {
@@ -153,9 +163,10 @@ fn main() {
   for size in [1023, 48_000] {
     Log.line("window size {size}")
     sources = awkward_sources(size)
-    index = Index.new(sources, size)
+    margin = size / 8
+    index = Index.new(sources, size, margin)
     for sampling in sweep.samplings(sources) {
-      groups = sweep.outcomes(sources, size, sampling)
+      groups = sweep.outcomes(sources, size, sampling, margin)
       check_windows(index, sampling, groups)
       if groups.is_empty() { continue }
       check_chances(index, sampling, groups)

@@ -6,7 +6,12 @@ import random_windows { EventId, Sampling, Source, Window }
 
 // Lists what a draw can give. It picks one of the groups evenly, and then one of that group's
 // windows.
-pub fn outcomes(sources: [Source], size: Int, sampling: Sampling) -> List<List<Window>> {
+pub fn outcomes(
+  sources: [Source],
+  size: Int,
+  sampling: Sampling,
+  margin: Int,
+) -> List<List<Window>> {
   padded = padded_windows(sources, size)
   legal = padded.filter(window => window.size == size)
 
@@ -27,13 +32,15 @@ pub fn outcomes(sources: [Source], size: Int, sampling: Sampling) -> List<List<W
         }
       }
     }
+    :background =>
+      groups.push(legal.filter(window => is_background(sources[window.source], window, margin)))
   }
 
   groups.filter(group => not group.is_empty())
 }
 
 pub fn samplings(sources: [Source]) -> List<Sampling> {
-  var all: List<Sampling> = [:by_start, :by_position, :around_any_event]
+  var all: List<Sampling> = [:by_start, :by_position, :around_any_event, :background]
   for id in event_ids(sources) { all.push(:around_event(id)) }
   for label in sources.flat_map(source => source.kinds) {
     if label is some(kind) { all.push_unique(:around_kind(kind)) }
@@ -93,6 +100,13 @@ fn padded_windows(sources: [Source], size: Int) -> List<Window> {
 
 fn is_usable(source: Source, position: Int) -> Bool {
   0 <= position < source.length and not source.unusable.any(bad => bad.start <= position < bad.end)
+}
+
+fn is_background(source: Source, window: Window, margin: Int) -> Bool {
+  source.events.all(
+    event => window.offset - event.end >= margin
+      or event.start - (window.offset + window.size) >= margin
+  )
 }
 
 // The legal windows that have as much of an event as a window could hold.

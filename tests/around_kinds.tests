@@ -4,7 +4,7 @@ import ./model { Sketch, WindowSize }
 import ./survey
 
 test "the kinds are listed in order of first appearance, even one that has no window" {
-  expect survey.index().kinds() == [
+  expect survey.index(margin: each(0, Int.max_value())).kinds() == [
     KindCount { kind: "owl", events: 2, with_window: 2 },
     KindCount { kind: "bat", events: 1, with_window: 0 },
     KindCount { kind: "frog", events: 1, with_window: 1 },
@@ -14,7 +14,7 @@ test "the kinds are listed in order of first appearance, even one that has no wi
 expect "{survey.index().kinds()[1]}" == "\"bat\": 1 event, 0 with a window"
 
 test "an owl with one window is drawn as often as an owl with three" {
-  index = survey.index()
+  index = survey.index(margin: each(0, Int.max_value()))
   var rng = random.new(1), counts = Map<(Int, Int?, Int), Int>()
   for _ in 0..6000 {
     window = index.draw(:around_kind("owl"), edit rng)
@@ -26,8 +26,11 @@ test "an owl with one window is drawn as often as an owl with three" {
   expect [3, 4, 5].all(offset => 890 < (counts.get((0, 0, offset)) else 0) < 1110)
 }
 
-expect survey.index().chance(:around_kind("owl"), 0, 4) == Chance.of(1, 3)
-expect survey.index().chance(:around_kind("owl"), 0, 20) == Chance.of(0, 1)
+test "a kind's chance is the mean of its own events' chances" {
+  index = survey.index(margin: each(0, Int.max_value()))
+  expect index.chance(:around_kind("owl"), 0, 4) == Chance.of(1, 3)
+  expect index.chance(:around_kind("owl"), 0, 20) == Chance.of(0, 1)
+}
 
 // Source 1's event has no kind, so it isn't of the kind "".
 test "a kind that has no window, or isn't spelt exactly, is refused" {

@@ -2,7 +2,7 @@ import random
 import random_windows {
   Chance, EventId, Index, NoSuchPosition, NothingToDraw, Sampling, Source, Span,
 }
-import ./model { Sketch, WindowSize }
+import ./model { Margin, Sketch, WindowSize }
 
 fn example() -> Index {
   Index.new([Source { length: 8, unusable: [Span.at(6)], events: [Span.at(0), Span.at(2)] }], 3)
@@ -40,15 +40,19 @@ test "a position that doesn't exist is refused" {
   expect example().chance(:by_start, source, position) fails NoSuchPosition { .. }
 }
 
-test "every position's chance is the model's" (sketches: List<Sketch>, size: WindowSize) {
+test "every position's chance is the model's" (
+  sketches: List<Sketch>,
+  size: WindowSize,
+  margin: Margin,
+) {
   sources = model.sources_from(sketches.first_items(3))
-  index = Index.new(sources, size)
+  index = Index.new(sources, size, margin)
   var samplings: List<Sampling> = [:by_start, :by_position, :around_any_event]
   for id in model.event_ids(sources) { samplings.push(:around_event(id)) }
   for kind in model.kinds { samplings.push(:around_kind(kind)) }
 
   for sampling in samplings {
-    groups = model.outcomes(sources, size, sampling)
+    groups = model.outcomes(sources, size, sampling, margin)
     for number, source in sources {
       for position in 0..source.length {
         if groups.is_empty() {

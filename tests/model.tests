@@ -1,13 +1,17 @@
 // A slow, plain version of the package, written from the spec. It looks at every position, and
 // calls none of the package's functions.
 
-import random_windows { EventId, KindCount, Sampling, ShortSource, Source, Span, Window }
+import random_windows {
+  BarredSource, EventId, KindCount, Sampling, ShortSource, Source, Span, Window,
+}
 
 pub fn span(start: Int, end: Int) -> Span { Span { start, end } }
 
 // Generated sources are small, so that their spans often touch and overlap.
 pub type Length = Int where 0 <= it <= 24
 pub type WindowSize = Int where 1 <= it <= 9
+
+pub type Margin = Int where 0 <= it <= 5
 
 pub data Sketch {
   length: Length,
@@ -73,6 +77,37 @@ pub fn short_sources(sources: [Source], size: Int) -> List<ShortSource> {
     }
 
     found.push(ShortSource { source: number, longest })
+  }
+
+  found
+}
+
+pub fn background_windows(sources: [Source], size: Int, margin: Int) -> List<Window> {
+  legal_windows(sources, size).filter(window => {
+    for event in sources[window.source].events {
+      for barred in (event.start - margin)..(event.end + margin) {
+        if covers(window, window.source, barred) { return false }
+      }
+    }
+
+    true
+  })
+}
+
+pub fn barred_sources(sources: [Source], size: Int, margin: Int) -> List<BarredSource> {
+  var found = List<BarredSource>()
+  for number, source in sources {
+    if legal_windows([source], size).is_empty() { continue }
+    if not background_windows([source], size, margin).is_empty() { continue }
+
+    var longest: Span? = none
+    for smaller in 1..size {
+      if background_windows([source], smaller, margin).first() is some(window) {
+        longest = span(window.offset, window.offset + smaller)
+      }
+    }
+
+    found.push(BarredSource { source: number, longest })
   }
 
   found
@@ -150,13 +185,19 @@ pub fn covers(window: Window, source: Int, position: Int) -> Bool {
 
 // Lists what a draw can give. It picks one of the groups evenly, and then one of that group's
 // windows.
-pub fn outcomes(sources: [Source], size: Int, sampling: Sampling) -> List<List<Window>> {
+pub fn outcomes(
+  sources: [Source],
+  size: Int,
+  sampling: Sampling,
+  margin: Int = 0,
+) -> List<List<Window>> {
   groups: List<List<Window>> = match sampling {
     :by_start => [legal_windows(sources, size)]
     :by_position => [padded_windows(sources, size)]
     :around_event(id) => [windows_around(sources, size, id)]
     :around_any_event => event_ids(sources).map(id => windows_around(sources, size, id))
     :around_kind(kind) => events_of_kind(sources, kind).map(id => windows_around(sources, size, id))
+    :background => [background_windows(sources, size, margin)]
   }
 
   groups.filter(group => not group.is_empty())

@@ -3,7 +3,7 @@
 import random_windows { Index, Source }
 import ./model { span }
 
-pub fn index() -> Index {
+pub fn index(margin: Int = 0) -> Index {
   sources = [
     Source {
       length: 30,
@@ -15,5 +15,5 @@ pub fn index() -> Index {
     Source { length: 3 },
   ]
 
-  Index.new(sources, 4)
+  Index.new(sources, 4, margin)
 }

@@ -1,9 +1,10 @@
 import /test/sweep
-import ./model { Sketch, WindowSize }
+import ./model { Margin, Sketch, WindowSize }
 
-test "the two models agree" (sketches: List<Sketch>, size: WindowSize) {
+test "the two models agree" (sketches: List<Sketch>, size: WindowSize, margin: Margin) {
   sources = model.sources_from(sketches.first_items(3))
   for sampling in sweep.samplings(sources) {
-    expect sweep.outcomes(sources, size, sampling) == model.outcomes(sources, size, sampling)
+    expect sweep.outcomes(sources, size, sampling, margin)
+      == model.outcomes(sources, size, sampling, margin)
   }
 }
