@@ -18,6 +18,7 @@ part sampling/around_events
 part sampling/around_kinds
 part sampling/background
 part sampling/coverage
+part sampling/mix
 part sampling/short_sources
 
 import random { Rng }

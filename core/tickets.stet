@@ -1,6 +1,6 @@
 // Numbers the windows that can be drawn, without listing them. Each window has one ticket, and each
 // stretch has a block of consecutive tickets, so an even choice of ticket is an even choice of
-// window.
+// window. A mix's parts have blocks of tickets in the same way.
 
 import ./layout { Layout, Stretch, usable_total }
 import ./source { Span }
@@ -32,6 +32,19 @@ pub fn Tickets.of(stretches: [Stretch], extra: Int) -> Tickets? {
 
     size = try stretch.span.size().checked_add(extra)
     total = try total.checked_add(max(size, 0))
+    bounds.push(total)
+  }
+
+  Tickets { bounds }
+}
+
+// Gives each weight a block of that many tickets, or returns none if an Int can't count them.
+pub fn Tickets.of_weights(weights: [Int]) -> Tickets? {
+  proved require every weight in weights { weight >= 0 }
+
+  var bounds: List<Int> = [0], total = 0
+  for weight in weights {
+    total = try total.checked_add(weight)
     bounds.push(total)
   }
 

@@ -1,7 +1,13 @@
 // A small survey whose answers the owner worked out by hand.
 
-import random_windows { Index, Source }
+import random_windows { Index, Part, Source }
 import ./model { span }
+
+pub const owls_and_frogs: List<Part> = [
+  Part { sampling: :around_kind("owl"), weight: 1 },
+  Part { sampling: :around_kind("frog"), weight: 1 },
+  Part { sampling: :background, weight: 2 },
+]
 
 pub fn index(margin: Int = 0) -> Index {
   sources = [
