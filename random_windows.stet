@@ -19,6 +19,7 @@ part sampling/around_kinds
 part sampling/background
 part sampling/coverage
 part sampling/mix
+part sampling/mix_coverage
 part sampling/short_sources
 
 import random { Rng }

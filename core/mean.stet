@@ -32,7 +32,7 @@ pub fn mean(shares: [Share], count: Int) -> Chance {
     if common.suits(shares) { result.equals(common.sum_of(shares), common.value * count) }
   }
 
-  var sum = Sum { numerator: nat(0), denominator: nat(1) }
+  var sum = Sum.zero()
   groups = hits_by_total(shares).entry_list()
   for at, group in groups {
     invariant every common: Denominator {
@@ -40,7 +40,7 @@ pub fn mean(shares: [Share], count: Int) -> Chance {
     }
 
     spec before = sum
-    sum = sum.plus(group.value, group.key)
+    sum = sum.plus(Integer.from_i128(group.value).magnitude, nat(group.key))
     prove every common: Denominator {
       if common.suits(shares) {
         sum.equals(common.sum_of_groups(groups[..at + 1]), common.value)
@@ -57,7 +57,7 @@ pub fn mean(shares: [Share], count: Int) -> Chance {
     }
   }
 
-  in_lowest_terms(sum.numerator, sum.denominator.mul(nat(count)))
+  sum.divided_by(count)
 }
 
 // Most events have the same number of windows, so this leaves few sums of big numbers.
@@ -91,25 +91,40 @@ fn hits_by_total(shares: [Share]) -> Map<Int, i128> {
 }
 
 // A sum of fractions. Its denominator is the least common multiple of theirs.
-type Sum { numerator: Nat, denominator: Nat }
+pub type Sum { numerator: Nat, denominator: Nat }
 
-spec fn Sum.equals(self, hits: Int, total: Int) -> Bool {
+pub spec fn Sum.equals(self, hits: Int, total: Int) -> Bool {
   @denominator.value() > 0 and @numerator.value() * total == hits * @denominator.value()
 }
 
-fn Sum.plus(self, hits: i128, total: Int) -> Sum {
-  require hits >= 0 and total > 0
-  claim if @denominator.value() > 0 {
+pub fn Sum.zero() -> Sum { Sum { numerator: nat(0), denominator: nat(1) } }
+
+fn Sum.plus(self, hits: Nat, total: Nat) -> Sum {
+  claim if @denominator.value() > 0 and total.value() > 0 {
     result.equals(
-      @numerator.value() * total + hits * @denominator.value(),
-      @denominator.value() * total,
+      @numerator.value() * total.value() + hits.value() * @denominator.value(),
+      @denominator.value() * total.value(),
     )
   }
 
-  factor = @denominator.gcd(nat(total))
-  scale = divide(nat(total), factor)
-  added = Integer.from_i128(hits).magnitude.mul(divide(@denominator, factor))
+  factor = @denominator.gcd(total)
+  scale = divide(total, factor)
+  added = hits.mul(divide(@denominator, factor))
   Sum { numerator: @numerator.mul(scale).add(added), denominator: @denominator.mul(scale) }
+}
+
+// Adds a chance `weight` times.
+pub fn Sum.plus_times(self, chance: Chance, weight: Int) -> Sum {
+  require weight >= 0
+
+  @plus(chance.numerator.mul(nat(weight)), chance.denominator)
+}
+
+// Returns the mean of `count` chances that have this sum.
+pub fn Sum.divided_by(self, count: Int) -> Chance {
+  require count > 0
+
+  in_lowest_terms(@numerator, @denominator.mul(nat(count)))
 }
 
 fn in_lowest_terms(numerator: Nat, denominator: Nat) -> Chance {

@@ -38,6 +38,7 @@ pub type Mix {
   pub readonly parts: List<Part>,
   tickets: Tickets,
   first_empty: Int?,
+  weights: Map<Sampling, Int>,  // This has each way's total weight, unless that's 0.
 }
 
 pub fn Index.mix(self, take parts: List<Part>) -> Mix fails InvalidMix {
@@ -46,7 +47,8 @@ pub fn Index.mix(self, take parts: List<Part>) -> Mix fails InvalidMix {
   if tickets.count() == 0 { fail :no_weight }
 
   first_empty = parts.find_where(part => part.weight > 0 and @is_empty(part.sampling))
-  Mix { index: self, parts, tickets, first_empty }
+  weights = weights_by_way(parts)
+  Mix { index: self, parts, tickets, first_empty, weights }
 }
 
 // Picks a part by its weight, and then draws a window as `Index.draw` does.

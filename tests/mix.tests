@@ -1,5 +1,7 @@
 import random
-import random_windows { EmptyPart, Part, Sampling }
+import random_windows { Chance, EmptyPart, Index, NoSuchPosition, Part, Sampling }
+import /test/sweep
+import ./model { Margin, Sketch, WindowSize }
 import ./survey
 
 fn weighted(sampling: Sampling, weight: Int) -> Part { Part { sampling, weight } }
@@ -11,6 +13,11 @@ fn part_counts(parts: [Part]) -> List<Int> {
   var rng = random.new(1), counts = List.filled(parts.size, 0)
   for _ in 0..10_000 { counts[mix.draw(edit rng).part] += 1 }
   counts
+}
+
+fn chance(parts: [Part], source: Int, position: Int) -> Text {
+  index = survey.index()
+  "{index.mix(parts).chance(source, position)}"
 }
 
 fn with_empty_kinds(weight: Int) -> List<Part> {
@@ -77,4 +84,82 @@ test "the weights can't be negative, and have to add up to a positive Int" {
   ]) fails :negative_weight(1)
   expect index.mix([heavy, heavy, weighted(:by_start, Int.min_value())]) fails :negative_weight(2)
   expect index.mix([]) fails :no_weight
+}
+
+test "a mix's chance is the weighted mean of its parts' chances" {
+  expect [3, 17, 20, 12].map(position => chance(survey.owls_and_frogs, 0, position))
+    == ["17/120", "17/80", "1/4", "0/1"]
+
+  repeated = [weighted(:by_position, 1), weighted(:by_start, 2), weighted(:by_position, 1)]
+  expect chance(repeated, 0, 0) == "149/2450" and chance(repeated, 2, 0) == "2/49"
+}
+
+test "a mix's chance stays exact when it outgrows an Int" {
+  parts = [weighted(:background, Int.max_value() - 1), weighted(:around_kind("owl"), 1)]
+  expect chance(parts, 0, 5) == "1/18446744073709551614"
+}
+
+test "an empty part refuses every chance, unless its weight is 0" {
+  expect chance(with_empty_kinds(1), 0, each(0..30)) fails EmptyPart { part: 1, .. }
+  expect chance(with_empty_kinds(0), 0, 24) == "2/5"
+}
+
+test "a position that doesn't exist is refused, ahead of an empty part" {
+  (source, position) = each((0, 30), (0, -1), (3, 0), (-1, 0), (0, Int.max_value()))
+  expect chance(survey.owls_and_frogs, source, position) fails NoSuchPosition { .. }
+  expect chance(with_empty_kinds(1), source, position) fails NoSuchPosition { .. }
+}
+
+test "real draws of a mix cover each position as often as its chance says" {
+  index = survey.index()
+  ways = sweep.samplings(index.sources()).filter(way => not index.is_empty(way))
+  mix = index.mix(List.filled_by(ways.size, at => weighted(ways[at], at + 1)))
+  var rng = random.new(1)
+  windows = List.filled_by(10_000, _ => mix.draw(edit rng).window)
+  for number, source in index.sources() {
+    for position, seen in sweep.coverage(windows, number, source.length) {
+      // The standard deviation is at most 0.005.
+      expect (F64(seen) / 10_000.0 - mix.chance(number, position).to_float()).abs() < 0.02
+    }
+  }
+}
+
+test "a mix's draws and chances are the model's" (
+  sketches: List<Sketch>,
+  size: WindowSize,
+  margin: Margin,
+  picks: List<(u8, u8)>,
+) {
+  sources = model.sources_from(sketches.first_items(3))
+  ways = sweep.samplings(sources)
+  parts =
+    picks.first_items(6).map(((way, weight)) => weighted(ways[Int(way) % ways.size], weight % 4))
+  if parts.any(part => part.weight > 0) {
+    compare_with_model(Index.new(sources, size, margin), parts)
+  }
+}
+
+fn compare_with_model(index: Index, parts: [Part]) {
+  mix = index.mix(parts)
+  groups = parts.map(
+    part => model.outcomes(index.sources(), index.window_size, part.sampling, index.margin)
+  )
+  var rng = random.new(1)
+  for at, part in parts {
+    if part.weight > 0 and groups[at].is_empty() {
+      expect mix.draw(edit rng) fails EmptyPart { part: named, .. } and named == at
+      return
+    }
+  }
+
+  for number, source in index.sources() {
+    for position in 0..source.length {
+      (hits, total) = model.mix_chance(parts, groups, number, position)
+      expect mix.chance(number, position) == Chance.of(hits, total)
+
+      drawn = mix.draw(edit rng)
+      expect parts[drawn.part].weight > 0
+        and groups[drawn.part].any(group => group.has(drawn.window))
+    }
+  }
 }

@@ -2,7 +2,7 @@
 // calls none of the package's functions.
 
 import random_windows {
-  BarredSource, EventId, KindCount, Sampling, ShortSource, Source, Span, Window,
+  BarredSource, EventId, KindCount, Part, Sampling, ShortSource, Source, Span, Window,
 }
 
 pub fn span(start: Int, end: Int) -> Span { Span { start, end } }
@@ -211,4 +211,23 @@ pub fn chance(groups: [List<Window>], source: Int, position: Int) -> (Int, Int) 
     group => group.count(window => covers(window, source, position)) * (whole / group.size)
   )
   (hits, whole * groups.size)
+}
+
+// Adds up each part's chance times its weight, over the total. `groups` has each part's outcomes.
+pub fn mix_chance(
+  parts: [Part],
+  groups: [List<List<Window>>],
+  source: Int,
+  position: Int,
+) -> (Int, Int) {
+  var numerator = 0, denominator = 1
+  for at, part in parts {
+    if part.weight == 0 { continue }
+    (hits, total) = chance(groups[at], source, position)
+    whole = denominator / denominator.gcd(total) * total
+    numerator = numerator * (whole / denominator) + part.weight * hits * (whole / total)
+    denominator = whole
+  }
+
+  (numerator, denominator * parts.sum(part => part.weight))
 }
