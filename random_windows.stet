@@ -24,13 +24,14 @@ part sampling/short_sources
 
 import random { Rng }
 import ./core/chance as chances
-import ./core/event_spans { EventSpans }
+import ./core/event_spans { EventSpan, EventSpans }
 import ./core/layout { Layout }
 import ./core/source as sources
 import ./core/tickets { Tickets }
 
 pub type Span = sources.Span
 pub type Source = sources.Source
+pub type EventId = sources.EventId
 pub type Flaw = sources.Flaw
 pub type Chance = chances.Chance
 
@@ -106,7 +107,8 @@ pub type Index {
   claim @starts.are_for(@layout.stretches, 1 - @window_size)
   claim @padded.are_for(@layout.stretches, @window_size - 1)
   claim every id: EventId { @targets.ids.has(id) == (@starts_around(id).size() > 0) }
-  claim every at, id in @targets.ids { @targets.starts.given[at] == @starts_around(id) }
+  claim are_in_order(@targets.ids)
+  claim every event in @targets.starts.given { event.span == @starts_around(event.id) }
 
 // Background keeps `margin` positions away from each event, on both sides.
 pub fn Index.new(take sources: List<Source>, window_size: Int, margin: Int = 0) -> Index
@@ -156,10 +158,9 @@ pub fn Index.new(take sources: List<Source>, window_size: Int, margin: Int = 0) 
   starts = Tickets.of(layout.stretches, 1 - window_size) else fail :too_many_windows
   padded = Tickets.of(layout.stretches, window_size - 1) else fail :too_many_windows
 
-  ids = reachable_events(layout, starts, window_size)
-  around = ids.map(id => tickets_around(layout, starts, window_size, id))
-  kind_targets = targets_by_kind(layout.sources, ids, around)
-  targets = Targets { ids, starts: EventSpans.of(around) }
+  reachable = reachable_events(layout, starts, window_size)
+  kind_targets = targets_by_kind(layout.sources, reachable)
+  targets = Targets.of(reachable)
 
   background = layout.background(margin)
   background_starts = Tickets.of(background.stretches, 1 - window_size) else fail :too_many_windows

@@ -1,34 +1,38 @@
 // The tickets of each event's windows, arranged so that those near a position are quick to find.
 
 import ./chance { Chance, Denominator, Share, mean }
-import ./source { Span }
+import ./source { EventId, Span }
 
-// The spans are sorted by start, and read as a balanced tree: the middle one is the root, and each
-// side is a subtree. reach[i] is the furthest end in the subtree whose root is spans[i].
+// An event, and the tickets of its windows.
+pub data EventSpan { id: EventId, span: Span }
+
+// The events are sorted by their spans' starts, and read as a balanced tree: the middle one is the
+// root, and each side is a subtree. reach[i] is the furthest end in the subtree whose root is
+// events[i].
 pub type EventSpans {
-  pub readonly given: ProofOnly<List<Span>>,  // These are the spans in the events' own order.
-  spans: List<Span>,
+  pub readonly given: ProofOnly<List<EventSpan>>,  // These are the events in their own order.
+  events: List<EventSpan>,
   reach: List<Int>,
 }
-  claim is_permutation(@spans, @given)
-  claim @reach.size == @spans.size
-  claim every span in @spans { 0 <= span.start < span.end }
-  claim are_in_order(@spans)
-  claim is_reach_of(@spans, @reach)
+  claim is_permutation(@events, @given)
+  claim @reach.size == @events.size
+  claim every event in @events { 0 <= event.span.start < event.span.end }
+  claim are_in_order(@events)
+  claim is_reach_of(@events, @reach)
 
-pub fn EventSpans.of(take spans: List<Span>) -> EventSpans {
-  proved require every span in spans { 0 <= span.start < span.end }
-  claim result.given == old spans
+pub fn EventSpans.of(take events: List<EventSpan>) -> EventSpans {
+  proved require every event in events { 0 <= event.span.start < event.span.end }
+  claim result.given == old events
 
-  spec given = spans
-  spans.sort_by_int(span => span.start)
+  spec given = events
+  events.sort_by_int(event => event.span.start)
 
-  var reach = List.filled(spans.size, 0)
-  fill_reach(spans, edit reach)
-  EventSpans { given: proof_only(given), spans, reach }
+  var reach = List.filled(events.size, 0)
+  fill_reach(events, edit reach)
+  EventSpans { given: proof_only(given), events, reach }
 }
 
-// Returns the chance of a ticket in `wanted`, if a span is chosen evenly, and then one of its
+// Returns the chance of a ticket in `wanted`, if an event is chosen evenly, and then one of its
 // tickets.
 pub fn EventSpans.chance_of(self, wanted: Span) -> Chance {
   proved require @given.size > 0
@@ -36,17 +40,20 @@ pub fn EventSpans.chance_of(self, wanted: Span) -> Chance {
 
   shares = @shares_in(wanted)
   spec common = common_denominator(@given)
-  proof shares_add_up(@spans, wanted, common)
+  proof shares_add_up(@events, wanted, common)
 
-  // Sorting the spans didn't change their sum.
-  proof permutation_sum(@spans, @given, span => weight_in(span, wanted, common))
-  mean(shares, @spans.size)
+  // Sorting the events didn't change their sum.
+  proof permutation_sum(@events, @given, event => weight_in(event.span, wanted, common))
+  mean(shares, @events.size)
 }
 
 // Whether a chance is the mean, over all the spans, of the share of each that's in `wanted`.
 pub spec fn EventSpans.is_chance_of(self, wanted: Span, chance: Chance) -> Bool {
   spec common = common_denominator(@given)
-  chance.equals(@given.sum(span => weight_in(span, wanted, common)), common.value * @given.size)
+  chance.equals(
+    @given.sum(event => weight_in(event.span, wanted, common)),
+    common.value * @given.size,
+  )
 }
 
 // The share of a span that's in `wanted`, as a numerator over the common denominator.
@@ -55,20 +62,22 @@ pub spec fn weight_in(span: Span, wanted: Span, common: Denominator) -> Int {
 }
 
 // The product of the spans' sizes.
-pub spec fn common_denominator(spans: [Span]) -> Denominator {
+pub spec fn common_denominator(events: [EventSpan]) -> Denominator {
   claim result.value > 0
-  claim every span in spans {
-    if span.start < span.end { result.value % (span.end - span.start) == 0 }
+  claim every event in events {
+    if event.span.start < event.span.end { result.value % (event.span.end - event.span.start) == 0 }
   }
 
-  last = spans.last() else return Denominator { value: 1 }
-  earlier = common_denominator(spans[..spans.size - 1]).value
-  size = max(last.end - last.start, 1)
+  last = events.last() else return Denominator { value: 1 }
+  earlier = common_denominator(events[..events.size - 1]).value
+  size = max(last.span.end - last.span.start, 1)
   proof multiple_stays_divisible(size, earlier, size)
-  prove every span in spans[..spans.size - 1] {
-    if span.start < span.end { (earlier * size) % (span.end - span.start) == 0 }
+  prove every event in events[..events.size - 1] {
+    if event.span.start < event.span.end {
+      (earlier * size) % (event.span.end - event.span.start) == 0
+    }
   } by {
-    multiple_stays_divisible(earlier, size, span.end - span.start)
+    multiple_stays_divisible(earlier, size, event.span.end - event.span.start)
   }
 
   Denominator { value: earlier * size }
@@ -76,78 +85,87 @@ pub spec fn common_denominator(spans: [Span]) -> Denominator {
 
 // For each span that overlaps `wanted`, returns how much of it does.
 fn EventSpans.shares_in(self, wanted: Span) -> List<Share> {
+  @overlapping(wanted).map(event => share_of(event.span, wanted))
+}
+
+// Returns the events that have a ticket in `wanted`.
+pub fn EventSpans.overlapping(self, wanted: Span) -> List<EventSpan> {
   // The search skips only spans that don't overlap it.
-  claim result == @spans.filter_map(span => share_of(span, wanted))
+  claim result == @events.filter(event => overlaps(event.span, wanted))
 
   // An empty span overlaps nothing, however many others lie across it.
-  var shares = List<Share>()
-  if wanted.start < wanted.end { add_shares(@spans, @reach, wanted, edit shares) }
-  shares
+  var found = List<EventSpan>()
+  if wanted.start < wanted.end { add_overlapping(@events, @reach, wanted, edit found) }
+  found
 }
 
-// Adds the shares of one subtree, in order.
-fn add_shares(spans: [Span], reach: [Int], wanted: Span, edit shares: List<Share>) {
-  proved require reach.size == spans.size and is_reach_of(spans, reach) and are_in_order(spans)
-  proved require wanted.start < wanted.end and every span in spans { 0 <= span.start < span.end }
-  decreases spans.size
-  claim shares == old shares + spans.filter_map(span => share_of(span, wanted))
+// Adds those of one subtree, in order.
+fn add_overlapping(events: [EventSpan], reach: [Int], wanted: Span, edit found: List<EventSpan>) {
+  proved require reach.size == events.size and is_reach_of(events, reach) and are_in_order(events)
+  decreases events.size
+  claim found == old found + events.filter(event => overlaps(event.span, wanted))
 
-  root = spans.size / 2
-  if spans.is_empty() or reach[root] <= wanted.start { return }
-  prove spans == spans[..root] + [spans[root]] + spans[root + 1..]
-  add_shares(spans[..root], reach[..root], wanted, edit shares)
-  if spans[root].start >= wanted.end { return }
-  if share_of(spans[root], wanted) is some(share) { shares.push(share) }
-  add_shares(spans[root + 1..], reach[root + 1..], wanted, edit shares)
+  root = events.size / 2
+  if events.is_empty() or reach[root] <= wanted.start { return }
+  prove events == events[..root] + [events[root]] + events[root + 1..]
+  add_overlapping(events[..root], reach[..root], wanted, edit found)
+  if events[root].span.start >= wanted.end { return }
+  if overlaps(events[root].span, wanted) { found.push(events[root]) }
+  add_overlapping(events[root + 1..], reach[root + 1..], wanted, edit found)
 }
 
-fn fill_reach(spans: [Span], edit reach: [Int]) {
-  proved require reach.size == spans.size
-  decreases spans.size
-  claim is_reach_of(spans, reach)
+fn fill_reach(events: [EventSpan], edit reach: [Int]) {
+  proved require reach.size == events.size
+  decreases events.size
+  claim is_reach_of(events, reach)
 
-  furthest = spans.max_by(span => span.end) else return
-  root = spans.size / 2
-  reach[root] = furthest.end
-  fill_reach(spans[..root], edit reach[..root])
-  fill_reach(spans[root + 1..], edit reach[root + 1..])
+  furthest = events.max_by(event => event.span.end) else return
+  root = events.size / 2
+  reach[root] = furthest.span.end
+  fill_reach(events[..root], edit reach[..root])
+  fill_reach(events[root + 1..], edit reach[root + 1..])
 }
 
-spec fn is_reach_of(spans: [Span], reach: [Int]) -> Bool {
-  if reach.size != spans.size { return false }
-  if spans.size == 0 { return true }
-  root = spans.size / 2
-  (every span in spans { span.end <= reach[root] })
-    and (any span in spans { span.end == reach[root] })
-    and is_reach_of(spans[..root], reach[..root])
-    and is_reach_of(spans[root + 1..], reach[root + 1..])
+spec fn is_reach_of(events: [EventSpan], reach: [Int]) -> Bool {
+  if reach.size != events.size { return false }
+  if events.size == 0 { return true }
+  root = events.size / 2
+  (every event in events { event.span.end <= reach[root] })
+    and (any event in events { event.span.end == reach[root] })
+    and is_reach_of(events[..root], reach[..root])
+    and is_reach_of(events[root + 1..], reach[root + 1..])
 }
 
-spec fn are_in_order(spans: [Span]) -> Bool {
-  every j in 0..spans.size {
-    every i in 0..j { spans[i].start <= spans[j].start }
+spec fn are_in_order(events: [EventSpan]) -> Bool {
+  every j in 0..events.size {
+    every i in 0..j { events[i].span.start <= events[j].span.start }
   }
 }
 
-fn share_of(span: Span, wanted: Span) -> Share? {
-  require span.start >= 0
+fn overlaps(span: Span, wanted: Span) -> Bool {
+  max(span.start, wanted.start) < min(span.end, wanted.end)
+}
 
-  hits = span.overlap(wanted)
-  if hits > 0 { Share { hits, total: span.size() } } else { none }
+fn share_of(span: Span, wanted: Span) -> Share {
+  require 0 <= span.start < span.end
+
+  Share { hits: span.overlap(wanted), total: span.size() }
 }
 
 // A span that has no share adds nothing to the sum.
-proof fn shares_add_up(spans: [Span], wanted: Span, common: Denominator) {
+proof fn shares_add_up(events: [EventSpan], wanted: Span, common: Denominator) {
   require common.value > 0
-  require every span in spans {
-    0 <= span.start < span.end and common.value % (span.end - span.start) == 0
+  require every event in events {
+    0 <= event.span.start < event.span.end
+      and common.value % (event.span.end - event.span.start) == 0
   }
 
-  spec shares = spans.filter_map(span => share_of(span, wanted))
+  spec shares =
+    events.filter(event => overlaps(event.span, wanted)).map(event => share_of(event.span, wanted))
   claim common.suits(shares)
-  claim common.sum_of(shares) == spans.sum(span => weight_in(span, wanted, common))
+  claim common.sum_of(shares) == events.sum(event => weight_in(event.span, wanted, common))
 
-  if spans.size > 0 { shares_add_up(spans[..spans.size - 1], wanted, common) }
+  if events.size > 0 { shares_add_up(events[..events.size - 1], wanted, common) }
 }
 
 proof fn multiple_stays_divisible(n: Int, factor: Int, divisor: Int) {

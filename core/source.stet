@@ -47,6 +47,9 @@ pub data Source {
   kinds: List<Text?> = [],  // This has each event's kind, or is empty if none of them has one.
 }
 
+// Names `sources[source].events[event]`.
+pub data EventId { source: Int, event: Int }
+
 pub spec fn Source.is_usable(self, position: Int) -> Bool {
   0 <= position < @length and every bad in @unusable { not (bad.start <= position < bad.end) }
 }

@@ -3,13 +3,17 @@
 
 part of random_windows
 
-// Names `sources[source].events[event]`.
-pub data EventId { source: Int, event: Int }
-
 // Events to choose among, and the numbers of the legal starts around each.
 type Targets { ids: List<EventId>, starts: EventSpans }
-  claim are_in_order(@ids)
-  claim @starts.given.size == @ids.size
+  claim @ids == @starts.given.map(event => event.id)
+
+fn Targets.of(take events: List<EventSpan>) -> Targets {
+  proved require every event in events { 0 <= event.span.start < event.span.end }
+  claim result.starts.given == old events
+
+  ids = events.map(event => event.id)
+  Targets { ids, starts: EventSpans.of(events) }
+}
 
 // Returns the numbers of the legal starts around an event. There are none if there's no such event.
 pub fn Index.starts_around(self, id: EventId) -> Span {
@@ -42,15 +46,23 @@ pub fn Index.unreachable_events(self) -> List<EventId> {
   event_ids(@layout.sources).filter(id => @starts_around(id).size() == 0)
 }
 
-fn reachable_events(layout: Layout, starts: Tickets, window_size: Int) -> List<EventId> {
+fn reachable_events(layout: Layout, starts: Tickets, window_size: Int) -> List<EventSpan> {
   require window_size >= 1 and starts.bounds.size == layout.stretches.size + 1
   claim every id: EventId {
-    result.has(id) == (tickets_around(layout, starts, window_size, id).size() > 0)
+    result.map(event => event.id).has(id)
+      == (tickets_around(layout, starts, window_size, id).size() > 0)
   }
 
-  claim are_in_order(result)
+  claim every event in result {
+    event.span == tickets_around(layout, starts, window_size, event.id)
+  }
 
-  event_ids(layout.sources).filter(id => tickets_around(layout, starts, window_size, id).size() > 0)
+  claim are_in_order(result.map(event => event.id))
+
+  var events = event_ids(layout.sources)
+    .map(id => EventSpan { id, span: tickets_around(layout, starts, window_size, id) })
+  events.retain(event => event.span.start < event.span.end)
+  events
 }
 
 fn event_ids(sources: [Source]) -> List<EventId> {

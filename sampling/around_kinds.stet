@@ -13,31 +13,33 @@ KindCount is Shown {
 
 // Lists each kind once, in order of first appearance.
 pub fn Index.kinds(self) -> List<KindCount> {
-  places_by_kind(@layout.sources, event_ids(@layout.sources)).map((kind, places) => KindCount {
-    kind,
-    events: places.size,
-    with_window: @kind_targets.get(kind)?.ids.size else 0,
-  })
+  group_by_kind(@layout.sources, event_ids(@layout.sources), id => id)
+    .map((kind, ids) => KindCount {
+      kind,
+      events: ids.size,
+      with_window: @kind_targets.get(kind)?.ids.size else 0,
+    })
 }
 
-// Splits the events that have a window by kind. `starts` has each one's legal starts.
-fn targets_by_kind(sources: [Source], ids: [EventId], starts: [Span]) -> Map<Text, Targets> {
+fn targets_by_kind(sources: [Source], reachable: [EventSpan]) -> Map<Text, Targets> {
   var targets = Map<Text, Targets>()
-  for kind, places in places_by_kind(sources, ids) {
-    targets[kind] = Targets {
-      ids: places.map(at => ids[at]),
-      starts: EventSpans.of(places.map(at => starts[at])),
-    }
+  for kind, events in group_by_kind(sources, reachable, event => event.id) {
+    targets[kind] = Targets.of(events)
   }
 
   targets
 }
 
-// Returns where each kind's events are in `ids`.
-fn places_by_kind(sources: [Source], ids: [EventId]) -> Map<Text, List<Int>> {
-  var groups = Map<Text, List<Int>>()
-  for at, id in ids {
-    if kind_of(sources, id) is some(kind) { groups.get_or_insert(kind, []).push(at) }
+// Groups items by their events' kinds, and leaves out those that have none. Unlike `group_by`, it
+// doesn't copy a kind for each item.
+fn group_by_kind<T: Copy + Owned>(
+  sources: [Source],
+  items: [T],
+  id_of: pure fn(T) -> EventId,
+) -> Map<Text, List<T>> {
+  var groups = Map<Text, List<T>>()
+  for item in items {
+    if kind_of(sources, id_of(item)) is some(kind) { groups.get_or_insert(kind, []).push(item) }
   }
 
   groups
