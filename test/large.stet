@@ -1,11 +1,13 @@
 // Runs the package on a large archive, and logs how long each part takes.
 
 import random
-import random_windows { Chance, Index, Sampling, Source, Span, Window }
+import random_windows { Chance, Index, Part, Sampling, Source, Span, Window }
 
 const source_count = 100_000
 const hour = 3600 * 48_000
 const window_size = 48_000
+const kind_count = 1000
+const margin = 24_000
 
 // Most are up to ten hours of sound, with 20 dropouts and 10 events. Every hundredth is too short.
 fn archive() -> List<Source> {
@@ -15,7 +17,8 @@ fn archive() -> List<Source> {
     length = rng.between(hour, 10 * hour)
     unusable = List.filled_by(20, _ => random_span(edit rng, length, 100 * window_size))
     events = List.filled_by(10, _ => random_span(edit rng, length, 2 * window_size))
-    Source { length, unusable, events }
+    kinds: List<Text?> = events.map(event => some("kind {event.start % kind_count}"))
+    Source { length, unusable, events, kinds }
   })
 }
 
@@ -46,6 +49,54 @@ fn check_draws(index: Index, name: Str, sampling: Sampling) {
   }
 
   log_time("100,000 chances {name}", started)
+}
+
+// Half of this mix is background, and the rest is shared evenly by this many kinds.
+fn balanced(kinds: Int) -> List<Part> {
+  List.filled_by(kinds, k => Part { sampling: :around_kind("kind {k}"), weight: 1 })
+    + [Part { sampling: :background, weight: kinds }]
+}
+
+fn check_labels(index: Index) {
+  mix = index.mix(balanced(kind_count))
+  var rng = random.new(2)
+  for _ in 0..200_000 {
+    drawn = mix.draw(edit rng)
+    window = drawn.window
+    source = index.sources()[window.source]
+    is_right = if window.event is some(event) {
+      source.kinds[event] == "kind {drawn.part}"
+    } else {
+      drawn.part == kind_count
+        and source.events.all(
+          event => event.end + margin <= window.offset
+            or window.offset + window_size <= event.start - margin
+        )
+    }
+
+    if not is_right or not is_safe(source, window) { panic("a mix's window doesn't suit its part") }
+  }
+}
+
+// However many kinds a mix has, a draw costs about as much as one around any event, and a chance
+// about as much as one of those and one by start, which stands for the background.
+fn check_mix_speed(index: Index) {
+  var rng = random.new(2)
+  windows = List.filled_by(1000, _ => index.draw(:around_any_event, edit rng))
+  plain_draws = best_time(_ => { _ = index.draw(:around_any_event, edit rng) })
+  plain_chances = best_time(k => {
+    _ = index.chance(:around_any_event, windows[k].source, windows[k].offset)
+    _ = index.chance(:by_start, windows[k].source, windows[k].offset)
+  })
+
+  Log.line("no mix, 1,000 draws: {plain_draws.micros()} us, chances: {plain_chances.micros()} us")
+  for kinds in [2, 7, kind_count] {
+    mix = index.mix(balanced(kinds))
+    draws = best_time(_ => { _ = mix.draw(edit rng) })
+    chances = best_time(k => { _ = mix.chance(windows[k].source, windows[k].offset) })
+    Log.line("{kinds} kinds, 1,000 draws: {draws.micros()} us, chances: {chances.micros()} us")
+    if draws > plain_draws * 10 or chances > plain_chances * 10 { panic("a mix is slow") }
+  }
 }
 
 // This is the hardest sum, since each event has a different number of windows.
@@ -101,17 +152,20 @@ fn check_far_events() {
   }
 }
 
-// Takes the best of several runs, so that a busy machine doesn't count.
 fn time_chances(source: Source) -> Duration {
   index = Index.new([source], window_size)
+  best_time(k => {
+    chance = index.chance(:around_any_event, 0, source.length / 1000 * k)
+    if chance.numerator.is_zero() { panic("an event has no chance") }
+  })
+}
+
+// Times 1,000 steps. It takes the best of several runs, so that a busy machine doesn't count.
+fn best_time<E>(step: fn(Int) fails E) -> Duration {
   var best = 24h
   for _ in 0..9 {
     started = Clock.monotonic()
-    for k in 0..1000 {
-      chance = index.chance(:around_any_event, 0, source.length / 1000 * k)
-      if chance.numerator.is_zero() { panic("an event has no chance") }
-    }
-
+    for k in 0..1000 { step(k) }
     best = min(best, Clock.monotonic() - started)
   }
 
@@ -125,17 +179,23 @@ fn log_time(what: Str, started: MonotonicTime) {
 fn main() {
   sources = archive()
   var started = Clock.monotonic()
-  index = Index.new(sources, window_size)
+  index = Index.new(sources, window_size, margin)
   log_time("indexing", started)
 
   started = Clock.monotonic()
   if index.short_sources().size != source_count / 100 { panic("the short sources are miscounted") }
   if index.unreachable_events().is_empty() { panic("some events should be in dropouts") }
-  log_time("both reports", started)
+  if index.kinds().size != kind_count { panic("the kinds are miscounted") }
+  if not index.sources_without_background().is_empty() { panic("every long source has background") }
+  log_time("the reports", started)
 
   check_draws(index, "by start", :by_start)
   check_draws(index, "by position", :by_position)
   check_draws(index, "around events", :around_any_event)
+  check_draws(index, "around a kind", :around_kind("kind 7"))
+  check_draws(index, "of background", :background)
+  check_labels(index)
+  check_mix_speed(index)
   check_crowded_edge()
   check_long_event()
   check_far_events()

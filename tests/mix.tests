@@ -1,5 +1,5 @@
 import random
-import random_windows { Chance, EmptyPart, Index, NoSuchPosition, Part, Sampling }
+import random_windows { Chance, EmptyPart, Index, NoSuchPosition, Part, Sampling, Source, Span }
 import /test/sweep
 import ./model { Margin, Sketch, WindowSize }
 import ./survey
@@ -137,6 +137,22 @@ test "a mix's draws and chances are the model's" (
   if parts.any(part => part.weight > 0) {
     compare_with_model(Index.new(sources, size, margin), parts)
   }
+}
+
+test "a mix of many ways asks all those that cover a position" (
+  sketches: List<Sketch>,
+  size: WindowSize,
+  skipped: u8,
+) {
+  // This alone has more ways than a mix would ask one by one.
+  busy = Source { length: 30, events: List.filled_by(10, k => Span.at(k)) }
+  index = Index.new(model.sources_from(sketches.first_items(2)) + [busy], size)
+  var ways = sweep.samplings(index.sources()).filter(way => not index.is_empty(way))
+  ways.remove(Int(skipped) % ways.size)
+  compare_with_model(
+    index,
+    List.filled_by(ways.size + 5, at => weighted(ways[at % ways.size], at + 1)),
+  )
 }
 
 fn compare_with_model(index: Index, parts: [Part]) {
