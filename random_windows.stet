@@ -103,12 +103,15 @@ pub type Index {
   background: Layout,
   background_starts: Tickets,
 }
-  claim @window_size >= 1
+  claim @window_size >= 1 and @margin >= 0
   claim @starts.are_for(@layout.stretches, 1 - @window_size)
   claim @padded.are_for(@layout.stretches, @window_size - 1)
   claim every id: EventId { @targets.ids.has(id) == (@starts_around(id).size() > 0) }
   claim are_in_order(@targets.ids)
   claim every event in @targets.starts.given { event.span == @starts_around(event.id) }
+  claim are_split_by_kind(@layout.sources, @targets.starts.given, @kind_targets)
+  claim @background.is_background_of(@layout, @margin)
+  claim @background_starts.are_for(@background.stretches, 1 - @window_size)
 
 // Background keeps `margin` positions away from each event, on both sides.
 pub fn Index.new(take sources: List<Source>, window_size: Int, margin: Int = 0) -> Index
@@ -188,6 +191,17 @@ pub fn Index.draw(self, sampling: Sampling, edit rng: Rng) -> Window fails Nothi
     result.pad_before + result.size + result.pad_after == @window_size
   }
 
+  claim if succeeds and sampling is :around_kind(kind) {
+    result.event is some(event) and @is_of_kind(EventId { source: result.source, event }, kind)
+  }
+
+  // A whole margin lies between a background window and each event of its source.
+  claim if succeeds and sampling is :background {
+    every event in @layout.sources[result.source].events {
+      result.offset - event.end >= @margin or event.start - (result.offset + result.size) >= @margin
+    }
+  }
+
   claim fails == @is_empty(sampling)
   claim if fails NothingToDraw { sampling: named } { named == sampling }
 
@@ -223,6 +237,10 @@ pub fn Index.draw(self, sampling: Sampling, edit rng: Rng) -> Window fails Nothi
   claim if fails { identical(rng, old rng) }
 
   if @is_empty(sampling) { fail NothingToDraw { sampling } }
+  if sampling is :around_kind(kind) {
+    proof kind_targets_are_right(self, kind)
+  }
+
   match sampling {
     :by_start => @nth_start(rng.below(@start_count()))
     :by_position => @nth_padded(rng.below(@padded_count()))
@@ -248,6 +266,11 @@ pub fn Index.is_empty(self, sampling: Sampling) -> Bool {
   }
 
   proof starts_exist(self)
+  proof background_exists(self)
+  if sampling is :around_kind(kind) {
+    proof kind_targets_are_right(self, kind)
+  }
+
   prove every id: EventId { (@starts_around(id).size() > 0) == @has_window_around(id) } by {
     windows_around_exist(self, id)
   }

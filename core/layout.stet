@@ -37,6 +37,8 @@ pub fn Layout.new(take sources: List<Source>) -> Layout {
 // Returns the layout of what's left once each event has barred its positions and a margin.
 pub fn Layout.background(self, margin: Int) -> Layout {
   proved require margin >= 0
+  claim result.is_background_of(self, margin)
+  claim usable_total(result.stretches) <= @sources.sum(source => source.length)
 
   Layout.new(@sources.map(source => source.background(margin)))
 }
@@ -75,6 +77,11 @@ pub fn Stretch.is_before(self, source: Int, position: Int) -> Bool {
 
 pub fn Stretch.has(self, source: Int, position: Int) -> Bool {
   @source == source and @span.has(position)
+}
+
+pub spec fn Layout.is_background_of(self, whole: Layout, margin: Int) -> Bool {
+  @sources.size == whole.sources.size
+    and every number, source in @sources { source.is_background_of(whole.sources[number], margin) }
 }
 
 pub spec fn usable_total(stretches: [Stretch]) -> Int {

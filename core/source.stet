@@ -72,6 +72,12 @@ pub spec fn Source.is_barred(self, position: Int, margin: Int) -> Bool {
   any event in @events { event.start - margin <= position < event.end + margin }
 }
 
+pub spec fn Source.is_background_of(self, whole: Source, margin: Int) -> Bool {
+  @length == whole.length and every position in 0..@length {
+    @is_usable(position) == (whole.is_usable(position) and not whole.is_barred(position, margin))
+  }
+}
+
 pub spec fn Source.is_valid(self) -> Bool {
   @length >= 0
     and (every bad in @unusable { 0 <= bad.start <= bad.end <= @length })
@@ -174,6 +180,7 @@ internal fn Source.stretches(self) -> List<Span> {
 // Returns a source whose usable positions are those of this one that no event bars.
 internal fn Source.background(self, margin: Int) -> Source {
   proved require @is_valid() and margin >= 0
+  claim result.is_valid() and result.is_background_of(self, margin)
 
   barred = @events.map(event => Span {
     start: event.start - min(margin, event.start),

@@ -41,9 +41,18 @@ pub fn Tickets.of(stretches: [Stretch], extra: Int) -> Tickets? {
 // Gives each weight a block of that many tickets, or returns none if an Int can't count them.
 pub fn Tickets.of_weights(weights: [Int]) -> Tickets? {
   proved require every weight in weights { weight >= 0 }
+  claim (result is none) == (weights.sum() > Int.max_value())
+  claim if result is some(tickets) {
+    tickets.count() == weights.sum()
+      and tickets.bounds.size == weights.size + 1
+      and every i, weight in weights { tickets.bounds[i + 1] == tickets.bounds[i] + weight }
+  }
 
   var bounds: List<Int> = [0], total = 0
-  for weight in weights {
+  for at, weight in weights {
+    invariant bounds.size == at + 1 and bounds[0] == 0 and bounds[at] == total
+    invariant total == weights[..at].sum()
+
     total = try total.checked_add(weight)
     bounds.push(total)
   }

@@ -10,6 +10,15 @@ pub fn Index.background_count(self) -> Int { @background_starts.count() }
 // source and then by offset.
 pub fn Index.nth_background(self, n: Int) -> Window {
   require 0 <= n < @background_count()
+  claim result.size == @window_size and @is_background(result.source, result.offset, @window_size)
+  claim result.pad_before == 0 and result.pad_after == 0 and result.event is none
+
+  // A whole margin lies between the window and each event of its source.
+  claim every event in @layout.sources[result.source].events {
+    result.offset - event.end >= @margin or event.start - (result.offset + result.size) >= @margin
+  } by {
+    background_keeps_its_distance(self, result.source, result.offset, event)
+  }
 
   (block, step) = @background_starts.find(n)
   stretch = @background.stretches[block]
@@ -35,6 +44,18 @@ BarredSource is Shown {
 
 // Lists the sources that have a legal start but no background start, in order.
 pub fn Index.sources_without_background(self) -> List<BarredSource> {
+  claim never panics
+  claim every barred in result { @is_true_background_report(barred) }
+  claim every source in 0..@layout.sources.size {
+    if @lacks_background(source) {
+      any barred in result { barred.source == source }
+    }
+  }
+
+  claim every j in 0..result.size {
+    every i in 0..j { result[i].source < result[j].source }
+  }
+
   var found = List<BarredSource>()
   for source in 0..@layout.sources.size {
     if @background_report_on(source) is some(barred) { found.push(barred) }
@@ -45,8 +66,14 @@ pub fn Index.sources_without_background(self) -> List<BarredSource> {
 
 fn Index.background_report_on(self, source: Size) -> BarredSource? {
   require source < @layout.sources.size
+  claim if result is some(barred) {
+    barred.source == source and @is_true_background_report(barred)
+  } else {
+    not @lacks_background(source)
+  }
 
   if @report_on(source) is not none { return none }
+  proof background_is_its_layout(self, source)
   longest = @background.longest_stretch(source)
   if longest is some(span) and span.size() >= @window_size { return none }
   BarredSource { source, longest }
@@ -61,4 +88,91 @@ pub spec fn Index.is_background(self, source: Int, offset: Int, size: Int) -> Bo
 
 pub spec fn Index.has_background_run(self, source: Int, size: Int) -> Bool {
   any offset: Int { @is_background(source, offset, size) }
+}
+
+pub spec fn Index.lacks_background(self, source: Int) -> Bool {
+  @has_room(source) and not @has_background_run(source, @window_size)
+}
+
+// The source lacks background, the run is usable and unbarred, and none is longer, or as long and
+// earlier.
+pub spec fn Index.is_true_background_report(self, barred: BarredSource) -> Bool {
+  @lacks_background(barred.source)
+    and if barred.longest is some(span) {
+      span.start < span.end
+        and @is_background(barred.source, span.start, span.end - span.start)
+        and not @has_background_run(barred.source, span.end - span.start + 1)
+        and every offset in 0..span.start {
+          not @is_background(barred.source, offset, span.end - span.start)
+        }
+    } else {
+      not @has_background_run(barred.source, 1)
+    }
+}
+
+// No background start has two numbers.
+pub proof fn background_starts_are_distinct(index: Index, m: Int, n: Int) {
+  require 0 <= m < n < index.background_count()
+
+  spec a = index.nth_background(m)
+  spec b = index.nth_background(n)
+  claim a.source < b.source or (a.source == b.source and a.offset < b.offset)
+}
+
+// Every background start has a number.
+pub proof fn no_background_is_missed(index: Index, source: Int, offset: Int) {
+  require index.is_background(source, offset, index.window_size)
+
+  spec n = index.background_starts.before(index.background, source, offset)
+  claim 0 <= n < index.background_count()
+  claim index.nth_background(n).source == source and index.nth_background(n).offset == offset
+}
+
+// `background_covering` has the windows that cover the position, and no others.
+pub proof fn background_covering_is_right(index: Index, source: Int, position: Int, n: Int) {
+  require index.has_position(source, position) and 0 <= n < index.background_count()
+
+  claim index.background_covering(source, position).has(n)
+    == index.nth_background(n).covers(source, position)
+}
+
+proof fn background_exists(index: Index) {
+  claim (index.background_count() > 0) == any source in 0..index.layout.sources.size {
+    index.has_background_run(source, index.window_size)
+  }
+
+  prove every source: Int {
+    every offset: Int {
+      if index.is_background(source, offset, index.window_size) { index.background_count() > 0 }
+    }
+  } by {
+    no_background_is_missed(index, source, offset)
+  }
+
+  if index.background_count() > 0 {
+    prove index.has_background_run(index.nth_background(0).source, index.window_size)
+  }
+}
+
+proof fn background_is_its_layout(index: Index, source: Int) {
+  require 0 <= source < index.layout.sources.size
+  claim every offset: Int {
+    every size: Int {
+      index.is_background(source, offset, size)
+        == index.background.sources[source].is_clear(offset, offset + size)
+    }
+  }
+}
+
+proof fn background_keeps_its_distance(index: Index, source: Int, offset: Int, event: Span) {
+  require index.is_background(source, offset, index.window_size)
+  require index.layout.sources[source].events.has(event)
+  claim offset - event.end >= index.margin
+    or event.start - (offset + index.window_size) >= index.margin
+
+  // If they were any closer, this position would be in both.
+  spec position = max(offset, event.start - index.margin)
+  prove if position < offset + index.window_size {
+    not index.layout.sources[source].is_barred(position, index.margin)
+  }
 }
