@@ -43,9 +43,8 @@ pub fn Tickets.of_weights(weights: [Int]) -> Tickets? {
   proved require every weight in weights { weight >= 0 }
   claim (result is none) == (weights.sum() > Int.max_value())
   claim if result is some(tickets) {
-    tickets.count() == weights.sum()
-      and tickets.bounds.size == weights.size + 1
-      and every i, weight in weights { tickets.bounds[i + 1] == tickets.bounds[i] + weight }
+    tickets.bounds.size == weights.size + 1
+      and every at, bound in tickets.bounds { bound == weights[..at].sum() }
   }
 
   var bounds: List<Int> = [0], total = 0

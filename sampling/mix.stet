@@ -40,8 +40,24 @@ pub type Mix {
   first_empty: Int?,
   weights: Map<Sampling, Int>,  // This has each way's total weight, unless that's 0.
 }
+  claim every part in @parts { part.weight >= 0 }
+  claim @tickets.bounds.size == @parts.size + 1
+  claim every at, bound in @tickets.bounds { bound == total_weight(@parts[..at]) }
+  claim @tickets.count() == total_weight(@parts) and @tickets.count() > 0
+  claim @first_empty
+    == @parts.find_where(part => part.weight > 0 and @index.is_empty(part.sampling))
+  claim are_weights_of(@parts, @weights)
 
 pub fn Index.mix(self, take parts: List<Part>) -> Mix fails InvalidMix {
+  spec given = old parts
+  claim never panics
+  claim succeeds
+    == ((every part in given { part.weight >= 0 }) and 0 < total_weight(given) <= Int.max_value())
+  claim if succeeds { result.parts == given and identical(result.index, self) }
+  claim if fails :negative_weight(at) { given.find_where(part => part.weight < 0) == at }
+  claim if fails :no_weight { total_weight(given) == 0 }
+  claim if fails :too_much_weight { total_weight(given) > Int.max_value() }
+
   if parts.find_where(part => part.weight < 0) is some(at) { fail :negative_weight(at) }
   tickets = Tickets.of_weights(parts.map(part => part.weight)) else fail :too_much_weight
   if tickets.count() == 0 { fail :no_weight }
@@ -53,6 +69,18 @@ pub fn Index.mix(self, take parts: List<Part>) -> Mix fails InvalidMix {
 
 // Picks a part by its weight, and then draws a window as `Index.draw` does.
 pub fn Mix.draw(self, edit rng: Rng) -> MixedWindow fails EmptyPart {
+  claim never panics
+  claim if succeeds {
+    @index.is_clear(result.window.source, result.window.offset, result.window.size)
+  }
+
+  claim if succeeds { @parts.get(result.part) is some(part) and part.weight > 0 }
+  claim if succeeds { @is_drawn_from(old rng, result, rng) }
+
+  claim fails == @has_empty_part()
+  claim if fails EmptyPart { part, sampling } { @is_first_empty_part(part, sampling) }
+  claim if fails { identical(rng, old rng) }
+
   @refuse_empty_part()
   (chosen, _) = @tickets.find(rng.below(@tickets.count()))
   window = @index.draw(@parts[chosen].sampling, edit rng) catch _ {
@@ -64,4 +92,30 @@ pub fn Mix.draw(self, edit rng: Rng) -> MixedWindow fails EmptyPart {
 
 fn Mix.refuse_empty_part(self) fails EmptyPart {
   if @first_empty is some(at) { fail EmptyPart { part: at, sampling: @parts[at].sampling } }
+}
+
+spec fn total_weight(parts: [Part]) -> Int { parts.sum(part => part.weight) }
+
+pub spec fn Mix.has_empty_part(self) -> Bool {
+  any part in @parts { part.weight != 0 and @index.is_empty(part.sampling) }
+}
+
+pub spec fn Mix.is_first_empty_part(self, at: Int, sampling: Sampling) -> Bool {
+  @parts.get(at) is some(part)
+    and part.sampling == sampling
+    and part.weight != 0
+    and @index.is_empty(sampling)
+    and every earlier in @parts[..at] {
+      earlier.weight == 0 or not @index.is_empty(earlier.sampling)
+    }
+}
+
+// Whether the generator `before` first chooses one of this part's `weight` numbers, out of the
+// total, and then this window just as `Index.draw` would, which leaves it as `after`.
+spec fn Mix.is_drawn_from(self, before: Rng, drawn: MixedWindow, after: Rng) -> Bool {
+  part = @parts.get(drawn.part) else return false
+  (ticket, between) = choice(before, @tickets.count())
+  first = total_weight(@parts[..drawn.part])
+  first <= ticket < first + part.weight
+    and @index.is_drawn_from(part.sampling, between, drawn.window, after)
 }
