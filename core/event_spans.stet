@@ -36,7 +36,7 @@ pub fn EventSpans.of(take events: List<EventSpan>) -> EventSpans {
 // tickets.
 pub fn EventSpans.chance_of(self, wanted: Span) -> Chance {
   proved require @given.size > 0
-  claim @is_chance_of(wanted, result)
+  claim result.equals(@hits(wanted), @outcomes())
 
   shares = @shares_in(wanted)
   spec common = common_denominator(@given)
@@ -47,14 +47,14 @@ pub fn EventSpans.chance_of(self, wanted: Span) -> Chance {
   mean(shares, @events.size)
 }
 
-// Whether a chance is the mean, over all the spans, of the share of each that's in `wanted`.
-pub spec fn EventSpans.is_chance_of(self, wanted: Span, chance: Chance) -> Bool {
-  spec common = common_denominator(@given)
-  chance.equals(
-    @given.sum(event => weight_in(event.span, wanted, common)),
-    common.value * @given.size,
-  )
+// The mean, over all the spans, of the share of each that's in `wanted`, is `hits` in `outcomes`.
+pub spec fn EventSpans.hits(self, wanted: Span) -> Int {
+  claim result == 0 or any event in @given { overlaps(event.span, wanted) }
+
+  @given.sum(event => weight_in(event.span, wanted, common_denominator(@given)))
 }
+
+pub spec fn EventSpans.outcomes(self) -> Int { common_denominator(@given).value * @given.size }
 
 // The share of a span that's in `wanted`, as a numerator over the common denominator.
 pub spec fn weight_in(span: Span, wanted: Span, common: Denominator) -> Int {
@@ -92,6 +92,7 @@ fn EventSpans.shares_in(self, wanted: Span) -> List<Share> {
 pub fn EventSpans.overlapping(self, wanted: Span) -> List<EventSpan> {
   // The search skips only spans that don't overlap it.
   claim result == @events.filter(event => overlaps(event.span, wanted))
+  claim every event in @given { result.has(event) == overlaps(event.span, wanted) }
 
   // An empty span overlaps nothing, however many others lie across it.
   var found = List<EventSpan>()
@@ -168,7 +169,7 @@ proof fn shares_add_up(events: [EventSpan], wanted: Span, common: Denominator) {
   if events.size > 0 { shares_add_up(events[..events.size - 1], wanted, common) }
 }
 
-proof fn multiple_stays_divisible(n: Int, factor: Int, divisor: Int) {
+pub proof fn multiple_stays_divisible(n: Int, factor: Int, divisor: Int) {
   require n >= 0 and factor >= 0 and divisor > 0 and n % divisor == 0
   claim (n * factor) % divisor == 0
 }

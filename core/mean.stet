@@ -97,6 +97,14 @@ pub spec fn Sum.equals(self, hits: Int, total: Int) -> Bool {
   @denominator.value() > 0 and @numerator.value() * total == hits * @denominator.value()
 }
 
+pub spec fn Sum.is_after_adding(self, before: Sum, chance: Chance, weight: Int) -> Bool {
+  spec d = before.denominator.value()
+  spec total = chance.denominator.value()
+  d <= 0
+    or total <= 0
+    or @equals(before.numerator.value() * total + chance.numerator.value() * weight * d, d * total)
+}
+
 pub fn Sum.zero() -> Sum { Sum { numerator: nat(0), denominator: nat(1) } }
 
 fn Sum.plus(self, hits: Nat, total: Nat) -> Sum {
@@ -116,6 +124,7 @@ fn Sum.plus(self, hits: Nat, total: Nat) -> Sum {
 // Adds a chance `weight` times.
 pub fn Sum.plus_times(self, chance: Chance, weight: Int) -> Sum {
   require weight >= 0
+  claim result.is_after_adding(self, chance, weight)
 
   @plus(chance.numerator.mul(nat(weight)), chance.denominator)
 }
@@ -169,6 +178,60 @@ proof fn numerators_add(
     d * total,
     so_far + common.numerator_of(hits, total),
     common.value,
+  )
+}
+
+// The same for a chance of `hits` in `total` that's added `weight` times, whatever terms it's in.
+pub proof fn weighted_numerators_add(
+  before: Sum,
+  after: Sum,
+  common: Denominator,
+  so_far: Int,
+  chance: Chance,
+  weight: Int,
+  hits: Int,
+  total: Int,
+) {
+  spec n = before.numerator.value()
+  spec d = before.denominator.value()
+
+  require total > 0 and common.value % total == 0
+  require before.equals(so_far, common.value) and chance.equals(hits, total)
+  require after.is_after_adding(before, chance, weight)
+
+  claim after.equals(so_far + weight * common.numerator_of(hits, total), common.value)
+
+  fractions_chain(
+    after.numerator.value(),
+    after.denominator.value(),
+    n * chance.denominator.value() + chance.numerator.value() * weight * d,
+    d * chance.denominator.value(),
+    n * total + weight * hits * d,
+    d * total,
+  )
+
+  numerators_add(before, after, common, so_far, weight * hits, total)
+}
+
+// Dividing a sum by `count` multiplies the common denominator by it.
+pub proof fn denominator_scales(
+  sum: Sum,
+  divided: Chance,
+  count: Int,
+  hits: Int,
+  common: Denominator,
+) {
+  require count > 0 and sum.equals(hits, common.value)
+  require divided.equals(sum.numerator.value(), sum.denominator.value() * count)
+  claim divided.equals(hits, common.value * count)
+
+  fractions_chain(
+    divided.numerator.value(),
+    divided.denominator.value(),
+    sum.numerator.value(),
+    sum.denominator.value() * count,
+    hits,
+    common.value * count,
   )
 }
 

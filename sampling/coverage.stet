@@ -20,24 +20,8 @@ pub fn Index.chance(self, sampling: Sampling, source: Int, position: Int) -> Cha
 
   claim if fails NothingToDraw { sampling: named } { named == sampling }
 
-  // It's the share of the windows that cover the position, or the mean of each event's share.
   claim if succeeds {
-    match sampling {
-      :by_start => result.equals(@starts_covering(source, position).size(), @start_count())
-      :by_position => result.equals(
-        if @is_clear(source, position, 1) { @window_size } else { 0 },
-        @padded_count(),
-      )
-      :around_event(id) => {
-        spec around = @starts_around(id)
-        result.equals(around.overlap(@starts_covering(source, position)), around.size())
-      }
-      :background =>
-        result.equals(@background_covering(source, position).size(), @background_count())
-      :around_any_event => @targets.starts.is_chance_of(@starts_covering(source, position), result)
-      :around_kind(kind) =>
-        @kind_targets[kind].starts.is_chance_of(@starts_covering(source, position), result)
-    }
+    result.equals(@hits(sampling, source, position), @outcomes(sampling))
   }
 
   claim if succeeds and sampling is not (:around_any_event | :around_kind(_)) {
@@ -56,6 +40,45 @@ pub fn Index.chance(self, sampling: Sampling, source: Int, position: Int) -> Cha
     :around_any_event => @targets.starts.chance_of(@starts_covering(source, position))
     :around_kind(kind) => @kind_targets[kind].starts.chance_of(@starts_covering(source, position))
     :background => Chance.of(@background_covering(source, position).size(), @background_count())
+  }
+}
+
+// A chance is `hits` in `outcomes`. That's the share of the windows that cover the position, or the
+// mean of each event's share.
+spec fn Index.hits(self, sampling: Sampling, source: Int, position: Int) -> Int {
+  if not (0 <= source < @layout.sources.size and 0 <= position < @layout.sources[source].length) {
+    return 0
+  }
+
+  covering = @starts_covering(source, position)
+  match sampling {
+    :by_start => covering.size()
+    :by_position => if @is_clear(source, position, 1) { @window_size } else { 0 }
+    :around_event(id) => @starts_around(id).overlap(covering)
+    :around_any_event => @targets.starts.hits(covering)
+    :around_kind(kind) => if @kind_targets.get(kind) is some(targets) {
+      targets.starts.hits(covering)
+    } else {
+      0
+    }
+    :background => @background_covering(source, position).size()
+  }
+}
+
+spec fn Index.outcomes(self, sampling: Sampling) -> Int {
+  claim @is_empty(sampling) or result > 0
+
+  match sampling {
+    :by_start => @start_count()
+    :by_position => @padded_count()
+    :around_event(id) => @starts_around(id).size()
+    :around_any_event => @targets.starts.outcomes()
+    :around_kind(kind) => if @kind_targets.get(kind) is some(targets) {
+      targets.starts.outcomes()
+    } else {
+      0
+    }
+    :background => @background_count()
   }
 }
 

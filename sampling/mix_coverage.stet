@@ -8,25 +8,70 @@ const few_ways = 8
 
 // Returns the chance that one `draw` covers a position.
 pub fn Mix.chance(self, source: Int, position: Int) -> Chance fails NoSuchPosition | EmptyPart {
+  claim never panics except [chances.divide, "deep recursion"]
+  claim fails == (not @index.has_position(source, position) or @has_empty_part())
+  claim (fails NoSuchPosition) == not @index.has_position(source, position)
+  claim if fails NoSuchPosition { source: named_source, position: named_position } {
+    named_source == source and named_position == position
+  }
+
+  claim if fails EmptyPart { part, sampling } { @is_first_empty_part(part, sampling) }
+
+  // It's the sum, over all the parts, of each one's chance times its weight, divided by the total.
+  spec common = denominator_for(@index, @parts)
+  spec asked = Question { source, position, common }
+  claim if succeeds {
+    result.equals(
+      @parts.sum(part => part.weight * asked.numerator(@index, part.sampling)),
+      common.value * total_weight(@parts),
+    )
+  }
+
   if not @index.has_position(source, position) { fail NoSuchPosition { source, position } }
   @refuse_empty_part()
 
-  var sum = chances.Sum.zero()
-  for way in @ways_to_ask(source, position) {
+  ways = @ways_to_ask(source, position)
+  var sum = Sum.zero()
+  for at, way in ways {
+    invariant sum.equals(asked.sum_over(@index, @parts, ways[..at]), common.value)
+
     chance = @index.chance(way, source, position) catch _ {
       panic("a way with some weight has a window")
     }
 
+    spec before = sum
     sum = sum.plus_times(chance, @weights[way])
+    proof next_way_adds_its_parts(asked, @index, @parts, ways, at)
+    proof chances.weighted_numerators_add(
+      before,
+      sum,
+      common,
+      asked.sum_over(@index, @parts, ways[..at]),
+      chance,
+      @weights[way],
+      @index.hits(way, source, position),
+      @index.outcomes(way),
+    )
   }
 
-  sum.divided_by(@tickets.count())
+  mean = sum.divided_by(@tickets.count())
+  proof other_ways_add_nothing(asked, @index, @parts, ways)
+  proof chances.denominator_scales(
+    sum,
+    mean,
+    total_weight(@parts),
+    asked.sum_over(@index, @parts, ways),
+    common,
+  )
+  mean
 }
 
 // Lists the mix's ways that may cover a position, each once. A mix of a thousand kinds has few of
 // them.
 fn Mix.ways_to_ask(self, source: Int, position: Int) -> List<Sampling> {
   require @index.has_position(source, position)
+  claim every at, way in result { @weights.has(way) and not result[..at].has(way) }
+  claim every way, _ in @weights { result.has(way) or @index.hits(way, source, position) == 0 }
 
   if @weights.size <= few_ways { return @weights.keys() }
   @index.ways_near(source, position).keys().filter(way => @weights.has(way))
@@ -36,11 +81,25 @@ fn Mix.ways_to_ask(self, source: Int, position: Int) -> List<Sampling> {
 // position.
 fn Index.ways_near(self, source: Int, position: Int) -> Set<Sampling> {
   require @has_position(source, position)
+  claim every way: Sampling { result.has(way) or @hits(way, source, position) == 0 }
 
   var ways = Set<Sampling>.of([:by_start, :by_position, :around_any_event, :background])
-  for event in @targets.starts.overlapping(@starts_covering(source, position)) {
+  near = @targets.starts.overlapping(@starts_covering(source, position))
+  for at, event in near {
+    invariant every way: Sampling { ways.has(way) or way is :around_event(_) | :around_kind(_) }
+    invariant every done in near[..at] { ways.has(:around_event(done.id)) }
+    invariant every done in near[..at] {
+      every kind: Text {
+        if @is_of_kind(done.id, kind) { ways.has(:around_kind(kind)) }
+      }
+    }
+
     ways.add(:around_event(event.id))
     if kind_of(@layout.sources, event.id) is some(kind) { ways.add(:around_kind(kind)) }
+  }
+
+  prove every way: Sampling { ways.has(way) or @hits(way, source, position) == 0 } by {
+    hits_need_a_near_event(self, way, source, position)
   }
 
   ways
@@ -71,5 +130,88 @@ spec fn are_weights_of(parts: [Part], weights: Map<Sampling, Int>) -> Bool {
   every way: Sampling {
     (weights.get(way) else 0) == weight_of(parts, way)
       and weights.has(way) == any part in parts { part.sampling == way and part.weight > 0 }
+  }
+}
+
+// A position whose chance is wanted, and the denominator that the parts' chances are added over.
+spec data Question { source: Int, position: Int, common: Denominator }
+
+spec fn Question.numerator(self, index: Index, way: Sampling) -> Int {
+  @common.numerator_of(index.hits(way, @source, @position), index.outcomes(way))
+}
+
+// Adds up the weighted numerators of the parts that draw in one of these ways.
+spec fn Question.sum_over(self, index: Index, parts: [Part], ways: [Sampling]) -> Int {
+  parts.sum(part => if ways.has(part.sampling) {
+    part.weight * @numerator(index, part.sampling)
+  } else {
+    0
+  })
+}
+
+// The product of the parts' denominators.
+spec fn denominator_for(index: Index, parts: [Part]) -> Denominator {
+  claim result.value > 0
+  claim every part in parts {
+    if index.outcomes(part.sampling) > 0 { result.value % index.outcomes(part.sampling) == 0 }
+  }
+
+  last = parts.last() else return Denominator { value: 1 }
+  earlier = denominator_for(index, parts[..parts.size - 1]).value
+  size = max(index.outcomes(last.sampling), 1)
+  proof event_spans.multiple_stays_divisible(size, earlier, size)
+  prove every part in parts[..parts.size - 1] {
+    if index.outcomes(part.sampling) > 0 { (earlier * size) % index.outcomes(part.sampling) == 0 }
+  } by {
+    event_spans.multiple_stays_divisible(earlier, size, index.outcomes(part.sampling))
+  }
+
+  Denominator { value: earlier * size }
+}
+
+proof fn next_way_adds_its_parts(
+  asked: Question,
+  index: Index,
+  parts: [Part],
+  ways: [Sampling],
+  at: Int,
+) {
+  require 0 <= at < ways.size and not ways[..at].has(ways[at])
+  claim asked.sum_over(index, parts, ways[..at + 1])
+    == asked.sum_over(index, parts, ways[..at])
+      + weight_of(parts, ways[at]) * asked.numerator(index, ways[at])
+
+  if parts.size > 0 {
+    next_way_adds_its_parts(asked, index, parts[..parts.size - 1], ways, at)
+  }
+}
+
+proof fn other_ways_add_nothing(asked: Question, index: Index, parts: [Part], ways: [Sampling]) {
+  require every part in parts {
+    ways.has(part.sampling)
+      or part.weight == 0
+      or index.hits(part.sampling, asked.source, asked.position) == 0
+  }
+
+  claim asked.sum_over(index, parts, ways)
+    == parts.sum(part => part.weight * asked.numerator(index, part.sampling))
+}
+
+proof fn hits_need_a_near_event(index: Index, way: Sampling, source: Int, position: Int) {
+  require index.has_position(source, position)
+
+  spec near = index.targets.starts.overlapping(index.starts_covering(source, position))
+  claim if way is :around_event(id) and index.hits(way, source, position) != 0 {
+    any event in near { event.id == id }
+  }
+
+  claim if way is :around_kind(kind) and index.hits(way, source, position) != 0 {
+    any event in near { index.is_of_kind(event.id, kind) }
+  }
+
+  if way is :around_kind(kind) and index.kind_targets.get(kind) is some(targets) {
+    prove every event in targets.starts.given {
+      index.targets.starts.given.has(event) and index.is_of_kind(event.id, kind)
+    }
   }
 }
