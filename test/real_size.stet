@@ -3,7 +3,7 @@
 
 import big { Nat }
 import random
-import random_windows { Chance, Index, Sampling, Source, Span, Window }
+import random_windows { Chance, Index, Part, Sampling, Source, Span, Window }
 import ./sweep
 
 const draw_count = 1_000_000
@@ -94,6 +94,34 @@ fn check_coverage(index: Index, sampling: Sampling, draws: [Window]) {
   }
 }
 
+// The same for a mix of every way. Its weights add up to three quarters of 2^63, where a choice
+// that took a remainder would be far from even.
+fn check_mix(index: Index, edit rng: random.Rng) {
+  ways = sweep.samplings(index.sources()).filter(way => not index.is_empty(way))
+  units = ways.size * (ways.size + 1) / 2
+  mix = index.mix(List.filled_by(ways.size, at => Part {
+    sampling: ways[at],
+    weight: (3 << 61) / units * (at + 1),
+  }))
+
+  draws = List.filled_by(draw_count, _ => mix.draw(edit rng))
+  for at in 0..ways.size {
+    if not is_plausible(draws.count(drawn => drawn.part == at), F64(at + 1) / F64(units)) {
+      stop("mix: part {at} isn't drawn by its weight")
+    }
+  }
+
+  windows = draws.map(drawn => drawn.window)
+  for number, source in index.sources() {
+    for position, seen in sweep.coverage(windows, number, source.length) {
+      chance = mix.chance(number, position).to_float()
+      if not is_plausible(seen, chance) {
+        stop("mix: {number}/{position} was covered {seen} times, with chance {chance}")
+      }
+    }
+  }
+}
+
 // By Bernstein's inequality, fewer than one fair count in 10^10 is further than this from its mean.
 fn is_plausible(seen: Int, chance: F64) -> Bool {
   mean = chance * F64(draw_count)
@@ -175,6 +203,8 @@ fn main() {
       check_coverage(index, sampling, draws)
       check_evenness(sampling, groups, draws)
     }
+
+    check_mix(index, edit rng)
   }
 
   check_huge_source(edit rng)
