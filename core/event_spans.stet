@@ -88,31 +88,41 @@ fn EventSpans.shares_in(self, wanted: Span) -> List<Share> {
   @overlapping(wanted).map(event => share_of(event.span, wanted))
 }
 
-// Returns the events that have a ticket in `wanted`.
-pub fn EventSpans.overlapping(self, wanted: Span) -> List<EventSpan> {
+// Returns the events that have a ticket in `wanted`. It may stop once it has more than `limit`.
+pub fn EventSpans.overlapping(self, wanted: Span, limit: Int = Int.max_value()) -> List<EventSpan> {
   // The search skips only spans that don't overlap it.
-  claim result == @events.filter(event => overlaps(event.span, wanted))
-  claim every event in @given { result.has(event) == overlaps(event.span, wanted) }
+  claim if result.size <= limit {
+    result == @events.filter(event => overlaps(event.span, wanted))
+      and every event in @given { result.has(event) == overlaps(event.span, wanted) }
+  }
 
   // An empty span overlaps nothing, however many others lie across it.
   var found = List<EventSpan>()
-  if wanted.start < wanted.end { add_overlapping(@events, @reach, wanted, edit found) }
+  if wanted.start < wanted.end { add_overlapping(@events, @reach, wanted, limit, edit found) }
   found
 }
 
 // Adds those of one subtree, in order.
-fn add_overlapping(events: [EventSpan], reach: [Int], wanted: Span, edit found: List<EventSpan>) {
+fn add_overlapping(
+  events: [EventSpan],
+  reach: [Int],
+  wanted: Span,
+  limit: Int,
+  edit found: List<EventSpan>,
+) {
   proved require reach.size == events.size and is_reach_of(events, reach) and are_in_order(events)
   decreases events.size
-  claim found == old found + events.filter(event => overlaps(event.span, wanted))
+  claim found.size >= (old found).size
+  claim found.size > limit
+    or found == old found + events.filter(event => overlaps(event.span, wanted))
 
   root = events.size / 2
-  if events.is_empty() or reach[root] <= wanted.start { return }
+  if events.is_empty() or reach[root] <= wanted.start or found.size > limit { return }
   prove events == events[..root] + [events[root]] + events[root + 1..]
-  add_overlapping(events[..root], reach[..root], wanted, edit found)
+  add_overlapping(events[..root], reach[..root], wanted, limit, edit found)
   if events[root].span.start >= wanted.end { return }
   if overlaps(events[root].span, wanted) { found.push(events[root]) }
-  add_overlapping(events[root + 1..], reach[root + 1..], wanted, edit found)
+  add_overlapping(events[root + 1..], reach[root + 1..], wanted, limit, edit found)
 }
 
 fn fill_reach(events: [EventSpan], edit reach: [Int]) {
@@ -143,7 +153,7 @@ spec fn are_in_order(events: [EventSpan]) -> Bool {
   }
 }
 
-fn overlaps(span: Span, wanted: Span) -> Bool {
+pub fn overlaps(span: Span, wanted: Span) -> Bool {
   max(span.start, wanted.start) < min(span.end, wanted.end)
 }
 

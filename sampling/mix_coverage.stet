@@ -2,10 +2,6 @@
 
 part of random_windows
 
-// Asking this many ways costs about as much as one search of all the events, and never meets the
-// events of other kinds.
-const few_ways = 8
-
 // Returns the chance that one `draw` covers a position.
 pub fn Mix.chance(self, source: Int, position: Int) -> Chance fails NoSuchPosition | EmptyPart {
   claim never panics except [chances.divide, "deep recursion"]
@@ -73,18 +69,30 @@ fn Mix.ways_to_ask(self, source: Int, position: Int) -> List<Sampling> {
   claim every at, way in result { @weights.has(way) and not result[..at].has(way) }
   claim every way, _ in @weights { result.has(way) or @index.hits(way, source, position) == 0 }
 
-  if @weights.size <= few_ways { return @weights.keys() }
-  @index.ways_near(source, position).keys().filter(way => @weights.has(way))
+  // Where there are more events than the mix has ways, it's quicker to ask every way.
+  covering = @index.starts_covering(source, position)
+  near = @index.targets.starts.overlapping(covering, limit: @weights.size)
+  if near.size > @weights.size { return @weights.keys() }
+
+  ways = @index.ways_among(near)
+  prove every way: Sampling { ways.has(way) or @index.hits(way, source, position) == 0 } by {
+    hits_need_a_near_event(@index, near, way, source, position)
+  }
+
+  ways.keys().filter(way => @weights.has(way))
 }
 
-// Returns every way to draw, apart from those around an event or a kind with no window at this
-// position.
-fn Index.ways_near(self, source: Int, position: Int) -> Set<Sampling> {
-  require @has_position(source, position)
-  claim every way: Sampling { result.has(way) or @hits(way, source, position) == 0 }
+// Returns the ways to draw that there would be if these were the only events.
+fn Index.ways_among(self, near: [EventSpan]) -> Set<Sampling> {
+  claim every way: Sampling { result.has(way) or way is :around_event(_) | :around_kind(_) }
+  claim every event in near { result.has(:around_event(event.id)) }
+  claim every event in near {
+    every kind: Text {
+      if @is_of_kind(event.id, kind) { result.has(:around_kind(kind)) }
+    }
+  }
 
   var ways = Set<Sampling>.of([:by_start, :by_position, :around_any_event, :background])
-  near = @targets.starts.overlapping(@starts_covering(source, position))
   for at, event in near {
     invariant every way: Sampling { ways.has(way) or way is :around_event(_) | :around_kind(_) }
     invariant every done in near[..at] { ways.has(:around_event(done.id)) }
@@ -96,10 +104,6 @@ fn Index.ways_near(self, source: Int, position: Int) -> Set<Sampling> {
 
     ways.add(:around_event(event.id))
     if kind_of(@layout.sources, event.id) is some(kind) { ways.add(:around_kind(kind)) }
-  }
-
-  prove every way: Sampling { ways.has(way) or @hits(way, source, position) == 0 } by {
-    hits_need_a_near_event(self, way, source, position)
   }
 
   ways
@@ -197,10 +201,18 @@ proof fn other_ways_add_nothing(asked: Question, index: Index, parts: [Part], wa
     == parts.sum(part => part.weight * asked.numerator(index, part.sampling))
 }
 
-proof fn hits_need_a_near_event(index: Index, way: Sampling, source: Int, position: Int) {
+proof fn hits_need_a_near_event(
+  index: Index,
+  near: [EventSpan],
+  way: Sampling,
+  source: Int,
+  position: Int,
+) {
   require index.has_position(source, position)
+  require every event in index.targets.starts.given {
+    near.has(event) == event_spans.overlaps(event.span, index.starts_covering(source, position))
+  }
 
-  spec near = index.targets.starts.overlapping(index.starts_covering(source, position))
   claim if way is :around_event(id) and index.hits(way, source, position) != 0 {
     any event in near { event.id == id }
   }

@@ -99,6 +99,28 @@ fn check_mix_speed(index: Index) {
   }
 }
 
+// A million events all cover one position, and a mix only pays for those of its own 20 kinds.
+fn check_other_kinds() {
+  var source = Source {
+    length: hour,
+    events: List.filled(20, Span.at(0)),
+    kinds: List.filled_by(20, k => some("kind {k}")),
+  }
+
+  alone = time_mix_chances(source)
+  source.events.grow_by(1_000_000, Span.at(0))
+  source.kinds.grow_by(1_000_000, "rain")
+  among = time_mix_chances(source)
+  Log.line("1,000 mixed chances: {alone.micros()} us, and among other kinds {among.micros()} us")
+  if among > alone * 10 { panic("other kinds' events slow a mix's chance") }
+}
+
+fn time_mix_chances(source: Source) -> Duration {
+  index = Index.new([source], window_size)
+  mix = index.mix(balanced(20))
+  best_time(k => { _ = mix.chance(0, k) })
+}
+
 // This is the hardest sum, since each event has a different number of windows.
 fn check_crowded_edge() {
   events = List.filled_by(window_size, position => Span.at(position))
@@ -196,6 +218,7 @@ fn main() {
   check_draws(index, "of background", :background)
   check_labels(index)
   check_mix_speed(index)
+  check_other_kinds()
   check_crowded_edge()
   check_long_event()
   check_far_events()

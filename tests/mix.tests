@@ -144,7 +144,7 @@ test "a mix of many ways asks all those that cover a position" (
   size: WindowSize,
   skipped: u8,
 ) {
-  // This alone has more ways than a mix would ask one by one.
+  // With a way for each event, the mix finds its ways by the events near the position.
   busy = Source { length: 30, events: List.filled_by(10, k => Span.at(k)) }
   index = Index.new(model.sources_from(sketches.first_items(2)) + [busy], size)
   var ways = sweep.samplings(index.sources()).filter(way => not index.is_empty(way))
@@ -178,4 +178,13 @@ fn compare_with_model(index: Index, parts: [Part]) {
         and groups[drawn.part].any(group => group.has(drawn.window))
     }
   }
+}
+
+test "a mix of few ways asks all of them where events are crowded" {
+  kinds: List<Text?> = List.filled_by(12, k => some("kind {k / 2}"))
+  index = Index.new([Source { length: 30, events: List.filled_by(12, k => Span.at(k)), kinds }], 9)
+  compare_with_model(index, [
+    weighted(:around_kind("kind {each(0..6)}"), 3),
+    weighted(:background, 1),
+  ])
 }
