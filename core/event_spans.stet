@@ -118,6 +118,8 @@ fn add_overlapping(
 
   root = events.size / 2
   if events.is_empty() or reach[root] <= wanted.start or found.size > limit { return }
+
+  // So filtering the subtree is filtering each of these three in turn.
   prove events == events[..root] + [events[root]] + events[root + 1..]
   add_overlapping(events[..root], reach[..root], wanted, limit, edit found)
   if events[root].span.start >= wanted.end { return }

@@ -192,23 +192,11 @@ pub proof fn weighted_numerators_add(
   hits: Int,
   total: Int,
 ) {
-  spec n = before.numerator.value()
-  spec d = before.denominator.value()
-
   require total > 0 and common.value % total == 0
   require before.equals(so_far, common.value) and chance.equals(hits, total)
   require after.is_after_adding(before, chance, weight)
 
   claim after.equals(so_far + weight * common.numerator_of(hits, total), common.value)
-
-  fractions_chain(
-    after.numerator.value(),
-    after.denominator.value(),
-    n * chance.denominator.value() + chance.numerator.value() * weight * d,
-    d * chance.denominator.value(),
-    n * total + weight * hits * d,
-    d * total,
-  )
 
   numerators_add(before, after, common, so_far, weight * hits, total)
 }
@@ -224,15 +212,6 @@ pub proof fn denominator_scales(
   require count > 0 and sum.equals(hits, common.value)
   require divided.equals(sum.numerator.value(), sum.denominator.value() * count)
   claim divided.equals(hits, common.value * count)
-
-  fractions_chain(
-    divided.numerator.value(),
-    divided.denominator.value(),
-    sum.numerator.value(),
-    sum.denominator.value() * count,
-    hits,
-    common.value * count,
-  )
 }
 
 // If a/b is c/d, and c/d is e/f, then a/b is e/f.

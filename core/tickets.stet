@@ -48,10 +48,7 @@ pub fn Tickets.of_weights(weights: [Int]) -> Tickets? {
   }
 
   var bounds: List<Int> = [0], total = 0
-  for at, weight in weights {
-    invariant bounds.size == at + 1 and bounds[0] == 0 and bounds[at] == total
-    invariant total == weights[..at].sum()
-
+  for weight in weights {
     total = try total.checked_add(weight)
     bounds.push(total)
   }

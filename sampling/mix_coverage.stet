@@ -94,8 +94,6 @@ fn Index.ways_among(self, near: [EventSpan]) -> Set<Sampling> {
 
   var ways = Set<Sampling>.of([:by_start, :by_position, :around_any_event, :background])
   for at, event in near {
-    invariant every way: Sampling { ways.has(way) or way is :around_event(_) | :around_kind(_) }
-    invariant every done in near[..at] { ways.has(:around_event(done.id)) }
     invariant every done in near[..at] {
       every kind: Text {
         if @is_of_kind(done.id, kind) { ways.has(:around_kind(kind)) }
