@@ -42,6 +42,8 @@ Sources, events and positions count from 0, and a `Span` leaves out its `end`. S
 | `:by_position` | Every usable position's being covered. A window may hang over the end of a source or of a usable stretch, and that part is padding. |
 | `:around_event(EventId { source, event })` | Every legal start whose window holds the whole event, or lies inside an event that's longer than a window. |
 | `:around_any_event` | Every event that has such a start, and then each of its starts. `window.event` says which it was. |
+| `:around_kind("owl")` | The same, among the events of one kind, in all sources. |
+| `:background` | Every background start, which is a legal start whose window has no position of an event or its margin. |
 
 An excerpt is `pad_before` blanks, then `data[offset..offset + size]`, then `pad_after` blanks. The three add up to the window size, and only `:by_position` has blanks.
 
@@ -51,34 +53,94 @@ Padded draws include every usable stretch, however short, so scraps can crowd ou
 |-|-|
 | `short_sources()` | The sources with no room for a window, each with its longest usable stretch. Only `:by_position` draws from them. |
 | `unreachable_events()` | The events that no window can be drawn around. |
-| `start_count()`, `nth_start(n)`, `padded_count()`, `nth_padded(n)` | Every window by number, to sweep them all or to choose in your own way. |
+| `kinds()` | Each kind, in order of first appearance, with its number of events and how many of those have a window. |
+| `sources_without_background()` | The sources with a legal start but no background start, each with its longest run of usable, unbarred positions, if it has any. |
+| `start_count()`, `nth_start(n)`, `padded_count()`, `nth_padded(n)`, `background_count()`, `nth_background(n)` | Every window by number, to sweep them all or to choose in your own way. |
 | `starts_around(id)` | The numbers of the legal starts around an event. |
 | `source.flaw()`, `source.usable_stretches()` | What's wrong with one source, and its runs of usable positions. The second fails if it has a flaw. |
 
-`Index.new` refuses a window size below 1, a negative length, an empty event, a span that's backward or reaches outside its source, and more than 2^63 - 1 padded windows.
+`Index.new` refuses a window size below 1, a negative margin or length, an empty event, a span that's backward or reaches outside its source, a source that lists kinds but not one for each event, and more than 2^63 - 1 padded windows.
 
-Time and memory depend on the number of spans, and not on the lengths. With 100,000 recordings, 2 million unusable stretches and a million events, indexing took 0.3 s, and a draw 0.5 to 1.6 µs. A chance around any event also has to add up the events whose windows can cover that position. If they have different numbers of windows, the exact fraction grows, and the time goes with the square of how many do: 0.3 s for 48,000, and 4 s for 192,000.
+Time and memory depend on the number of spans, and not on the lengths. With 100,000 recordings, 2 million unusable stretches and a million events of a thousand kinds, indexing took 0.6 s, the whole run 550 MB, and a draw or a chance 1 to 3 µs. A chance around any event or a kind also has to add up the events whose windows can cover that position. If they have different numbers of windows, the exact fraction grows, and the time goes with the square of how many do: 0.3 s for 48,000, and 4 s for 192,000.
+
+## A balanced training set
+This draws a quarter owls, a quarter frogs and half background, however common each call is.
+
+```stet
+import random
+import audio/random_windows { Index, Part, Source, Span }
+
+fn main() {
+  night = Source {
+    length: 1000,
+    events: [Span { start: 100, end: 130 }, Span.at(500), Span.at(800)],
+    kinds: ["owl", "frog", "owl"],
+  }
+
+  index = Index.new([night], 50, margin: 20)
+  for count in index.kinds() { Console.print("{count}") }
+  for barred in index.sources_without_background() { Console.print("{barred}") }
+
+  labels = ["owl", "frog", "background"]
+  mix = index.mix([
+    Part { sampling: :around_kind("owl"), weight: 1 },
+    Part { sampling: :around_kind("frog"), weight: 1 },
+    Part { sampling: :background, weight: 2 },
+  ])
+
+  var rng = random.new(3)
+  for _ in 0..4 {
+    drawn = mix.draw(edit rng)
+    Console.print("{labels[drawn.part]}: source {drawn.window.source} at {drawn.window.offset}")
+  }
+
+  Console.print("the frog is in {mix.chance(0, 500)} of the draws")
+}
+```
+```text
+"owl": 2 events, 2 with a window
+"frog": 1 event, 1 with a window
+background: source 0 at 626
+owl: source 0 at 772
+frog: source 0 at 486
+background: source 0 at 246
+the frog is in 1/4 of the draws
+```
+
+**Kinds.** `kinds` has one entry for each event: any text, compared exactly, or `none`. Leave it out if no event of that source has a kind.
+
+**Background.** An event `a..b` bars the positions `a - margin..b + margin` of its own source, even across unusable stretches. Every event does, with or without a kind or a window. The margin is 0 unless you give one, and affects nothing but background.
+
+**Mixes.** A part is any way to draw, with a whole-number weight, and a way may be listed twice. `mix.draw` picks a part with the chance weight ÷ total, and then draws in that way. `mix.chance` is exact too.
+- `index.mix` refuses a negative weight, and a total of 0 or above 2^63 - 1.
+- A part of weight 0 is never picked. If any other has nothing to draw, as with a misspelt kind, every draw and chance fails with an `EmptyPart` that names the first.
+- A mix borrows its index, so it can't outlive it. Make it once, outside your loop, since that's when its parts are checked. In the archive above, a mix of all thousand kinds and background took 2 µs for a draw, and 6 µs for a chance.
 
 ## What's proved
 These hold for every input and every window size.
-- No window that's drawn crosses into another source or includes an unusable position. With its padding, it has the size that was asked for.
+- No window that's drawn, in any way or by a mix, crosses into another source or includes an unusable position. With its padding, it has the size that was asked for.
 - Every legal start has exactly one number, and a draw by start is one choice among those numbers.
 - Every usable position is in the same number of padded windows, and a padded draw is one choice among all of them. There's padding only where the usable positions run out.
 - Every legal window that holds an event, or lies inside it, has exactly one number among that event's, and no other window has one. A draw around the event is one choice among those numbers.
 - A draw around any event first makes one choice among the events. Each event that has a window is among those once, and each of the others is reported as unreachable.
-- Each choice is the next that your generator gives, and the draw leaves the generator just after its choices. A draw is refused only if there's no such window.
-- The chance by start, by position or around a named event is exactly the share of those windows that cover the position, in lowest terms. The chance around any event is exactly the mean of that share over the events that have a window.
-- The sources that are reported are exactly those with no legal start, each with the first of its longest usable stretches. Both reports are in the order of the input, with no repeats.
-- Valid input is accepted whenever its total length, plus a window for each source and each unusable stretch, fits in an Int. An invalid source is refused, and the source that's named has the flaw that's named.
+- A draw around a kind does the same among just that kind's events that have a window, each of which is there once.
+- No background window has padding, or a position of an event or its margin. Every background start has exactly one number, in order, and a background draw is one choice among those numbers.
+- A mix first makes one choice among as many numbers as its total weight, of which each part has as many as its own weight. It names that part, and draws just as that part's way would.
+- A mix is accepted exactly when its weights are as above. Its draws, and its chances of positions that exist, are refused exactly when a part whose weight isn't 0 has nothing to draw, and name the first such part.
+- Each choice is the next that your generator gives, and the draw leaves the generator just after its choices. A draw in one way is refused only if there's no such window, and any refusal leaves the generator as it was.
+- The chance by start, by position, of background or around a named event is exactly the share of those windows that cover the position, in lowest terms. The chance around any event, or a kind, is exactly the mean of that share over the events that it chooses among. A mix's is exactly the mean of its parts' chances, by weight.
+- The sources that are reported as short are exactly those with no legal start, each with the first of its longest usable stretches. Those without background are exactly the ones with a legal start and no background start, each with the first of its longest usable, unbarred runs.
+- Every kind is reported, with both of its counts right. All four reports are in the order of the input, with no repeats.
+- Valid input is accepted, with any margin from 0 up, whenever its total length, plus a window for each source and each unusable stretch, fits in an Int. An invalid source is refused, and the source that's named has the flaw that's named.
 - No index or sum in the package goes out of range. Indexing, drawing and the reports don't panic, and a chance can only panic at the check on division below. Running out of memory or stack isn't covered, though the only recursion halves a list.
 
 **Where the proofs stop:** they take it that the `random` package's choices are even and independent, and they rely on the claims of `big`, `random` and std. They count windows, and say nothing of time or memory.
 
 **Checked at run time:**
 - The arguments of `nth_start`, `nth_padded`, `Chance.of` and `Span`'s methods. One that's out of range panics.
-- The chance around any event is reduced by `big`'s greatest common divisor, which isn't proved. So every division by it is checked to leave no remainder, and would panic otherwise.
+- The chance around any event, around a kind or of a mix is reduced by `big`'s greatest common divisor, which isn't proved. So every division by it is checked to leave no remainder, and would panic otherwise.
 
-**Only tested:** that real draws come up as often as their chances say, that the chance around any event is in lowest terms, `to_float`, `Span.at`, and the wording of some messages.
-- tests/ compares the windows, reports and chances with a slow model that looks at every position, on generated sources with window sizes up to 9.
-- test/real_size.stet compares every window and every position's chance with a second model, on one set of awkward sources at sizes 1,023 and 48,000. It then counts a million draws of each kind, by position and by window. It also checks that draws spread evenly over a source of 3 × 2^61 positions.
-- test/large.stet runs the archive above. It also checks that a chance isn't slowed by a million events that can't cover its position, even under a long event.
+**Only tested:** that real draws come up as often as their chances say, that those three chances are in lowest terms, that a seed gives the windows that it did in earlier versions, that two indexes with different margins agree on all but background, `to_float`, `Span.at`, and the wording of some messages.
+- tests/ compares the windows, reports, chances and mixes with a slow model that looks at every position, on generated sources with window sizes up to 9.
+- test/real_size.stet compares every window and every position's chance with a second model, on one set of awkward sources at sizes 1,023 and 48,000. It then counts a million draws in each way, by position and by window, and a million of a mix, by position and by part. It also checks that draws spread evenly over a source of 3 × 2^61 positions.
+- test/large.stet runs the archive above. It also checks that a chance isn't slowed by a million events that can't cover its position, even under a long event, and that a mix isn't slowed by having a thousand kinds, or by a million events of other kinds.

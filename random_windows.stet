@@ -165,6 +165,7 @@ pub fn Index.new(take sources: List<Source>, window_size: Int, margin: Int = 0) 
   kind_targets = targets_by_kind(layout.sources, reachable)
   targets = Targets.of(reachable)
 
+  // Every background start is a legal start, so no margin can make too many of them.
   background = layout.background(margin)
   background_starts = Tickets.of(background.stretches, 1 - window_size) else fail :too_many_windows
   Index {

@@ -1,6 +1,7 @@
 import random
 import random_windows { EventId, Index, Sampling, Source, Span, Window }
 import ./model { span }
+import ./survey
 
 // This is the example in README.md.
 fn example() -> Index {
@@ -19,6 +20,21 @@ test "the README's example gives what it shows" {
   expect draws(:by_start, 7)[0] == Window { source: 0, offset: 675, size: 100 }
   expect "{index.chance(:by_start, 0, 0)}, {index.chance(:by_start, 0, 200)}" == "1/752, 25/188"
   expect "{index.chance(:by_position, 0, each(0, 200))}" == "100/1307"
+}
+
+test "the README's owls and frogs give what it shows" {
+  events = [span(100, 130), Span.at(500), Span.at(800)]
+  night = Source { length: 1000, events, kinds: ["owl", "frog", "owl"] }
+  index = Index.new([night], 50, margin: 20)
+  expect index.kinds().map(count => "{count}")
+    == [`"owl": 2 events, 2 with a window`, `"frog": 1 event, 1 with a window`]
+  expect index.sources_without_background() == []
+
+  mix = index.mix(survey.owls_and_frogs)
+  var rng = random.new(3)
+  drawn = List.filled_by(4, _ => mix.draw(edit rng))
+  expect drawn.map(one => (one.part, one.window.offset)) == [(2, 626), (0, 772), (1, 486), (2, 246)]
+  expect "{mix.chance(0, 500)}" == "1/4"
 }
 
 test "a seed repeats its windows, and another seed gives others" {
