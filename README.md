@@ -61,7 +61,7 @@ Padded draws include every usable stretch, however short, so scraps can crowd ou
 
 `Index.new` refuses a window size below 1, a negative margin or length, an empty event, a span that's backward or reaches outside its source, a source that lists kinds but not one for each event, and more than 2^63 - 1 padded windows.
 
-Time and memory depend on the number of spans, and not on the lengths. With 100,000 recordings, 2 million unusable stretches and a million events of a thousand kinds, indexing took 0.6 s, the whole run 550 MB, and a draw or a chance 1 to 3 µs. A chance around any event or a kind also has to add up the events whose windows can cover that position. If they have different numbers of windows, the exact fraction grows, and the time goes with the square of how many do: 0.3 s for 48,000, and 4 s for 192,000.
+Time and memory depend on the number of spans, and not on the lengths. With 100,000 recordings, 2 million unusable stretches and a million events of a thousand kinds, indexing took 0.6 s, and a draw or a chance 1 to 3 µs. That run peaked at 550 MB. A chance around any event or a kind also has to add up the events whose windows can cover that position. If they have different numbers of windows, the exact fraction grows, and the time goes with the square of how many do: 0.3 s for 48,000, and 4 s for 192,000.
 
 ## A balanced training set
 This draws a quarter owls, a quarter frogs and half background, however common each call is.
@@ -137,7 +137,7 @@ These hold for every input and every window size.
 **Where the proofs stop:** they take it that the `random` package's choices are even and independent, and they rely on the claims of `big`, `random` and std. They count windows, and say nothing of time or memory.
 
 **Checked at run time:**
-- The arguments of `nth_start`, `nth_padded`, `Chance.of` and `Span`'s methods. One that's out of range panics.
+- The arguments of `nth_start`, `nth_padded`, `nth_background`, `Chance.of` and `Span`'s methods. One that's out of range panics.
 - The chance around any event, around a kind or of a mix is reduced by `big`'s greatest common divisor, which isn't proved. So every division by it is checked to leave no remainder, and would panic otherwise.
 
 **Only tested:** that real draws come up as often as their chances say, that those three chances are in lowest terms, that a seed gives the windows that it did in earlier versions, that two indexes with different margins agree on all but background, `to_float`, `Span.at`, and the wording of some messages.
