@@ -17,6 +17,7 @@ part sampling/by_position
 part sampling/around_events
 part sampling/around_kinds
 part sampling/background
+part sampling/clips
 part sampling/coverage
 part sampling/mix
 part sampling/mix_coverage
@@ -38,14 +39,15 @@ pub type Chance = chances.Chance
 pub type Sampling =
   | by_start  // Every legal start is equally likely.
   | by_position  // Every usable position is equally likely to be covered, which takes padding.
-  | around_event(EventId)  // Every legal start around this event is equally likely.
+  | around_event(EventId)  // Every window around this event is equally likely.
   | around_any_event  // The same, for an event that's chosen evenly among those that have a window.
   | around_kind(Text)  // The same, among the events of this kind.
   // Every legal start that keeps clear of the events and their margins is equally likely.
   | background
 
 // An excerpt is `pad_before` blanks, the source's `size` positions from `offset` on, and then
-// `pad_after` blanks. The three add up to the window size, and only :by_position has blanks.
+// `pad_after` blanks. The three add up to the window size. Only :by_position and a padded clip have
+// blanks.
 pub data Window {
   source: Int,  // This is a place in the list that the index was made from.
   offset: Int,
@@ -95,6 +97,7 @@ NothingToDraw is Shown {
 pub type Index {
   pub readonly window_size: Int,
   pub readonly margin: Int,
+  pub readonly pad_clips: Bool,
   layout: Layout,
   starts: Tickets,
   padded: Tickets,
@@ -106,16 +109,21 @@ pub type Index {
   claim @window_size >= 1 and @margin >= 0
   claim @starts.are_for(@layout.stretches, 1 - @window_size)
   claim @padded.are_for(@layout.stretches, @window_size - 1)
-  claim every id: EventId { @targets.ids.has(id) == (@starts_around(id).size() > 0) }
+  claim every id: EventId { @targets.ids.has(id) == (@windows_around(id).size() > 0) }
   claim are_in_order(@targets.ids)
-  claim every event in @targets.starts.given { event.span == @starts_around(event.id) }
+  claim every event in @targets.starts.given { event.span == @windows_around(event.id) }
   claim are_split_by_kind(@layout.sources, @targets.starts.given, @kind_targets)
   claim @background.is_background_of(@layout, @margin)
   claim @background_starts.are_for(@background.stretches, 1 - @window_size)
 
-// Background keeps `margin` positions away from each event, on both sides.
-pub fn Index.new(take sources: List<Source>, window_size: Int, margin: Int = 0) -> Index
-    fails InvalidInput {
+// Background keeps `margin` positions away from each event, on both sides. With `pad_clips`, an
+// event in a source that's shorter than a window is drawn as that whole source, padded with blanks.
+pub fn Index.new(
+  take sources: List<Source>,
+  window_size: Int,
+  margin: Int = 0,
+  pad_clips: Bool = false,
+) -> Index fails InvalidInput {
   // The only recursion halves a list, so it's never deep.
   claim never panics except ["deep recursion"]
 
@@ -123,6 +131,7 @@ pub fn Index.new(take sources: List<Source>, window_size: Int, margin: Int = 0) 
     result.sources() == old sources
       and result.window_size == window_size
       and result.margin == margin
+      and result.pad_clips == pad_clips
   }
 
   // The other claims are about the layout's sources, so this ties them to the caller's.
@@ -161,7 +170,7 @@ pub fn Index.new(take sources: List<Source>, window_size: Int, margin: Int = 0) 
   starts = Tickets.of(layout.stretches, 1 - window_size) else fail :too_many_windows
   padded = Tickets.of(layout.stretches, window_size - 1) else fail :too_many_windows
 
-  reachable = reachable_events(layout, starts, window_size)
+  reachable = reachable_events(layout, starts, padded, window_size, pad_clips)
   kind_targets = targets_by_kind(layout.sources, reachable)
   targets = Targets.of(reachable)
 
@@ -171,6 +180,7 @@ pub fn Index.new(take sources: List<Source>, window_size: Int, margin: Int = 0) 
   Index {
     window_size,
     margin,
+    pad_clips,
     layout,
     starts,
     padded,
@@ -213,7 +223,7 @@ pub fn Index.draw(self, sampling: Sampling, edit rng: Rng) -> Window fails Nothi
         match sampling {
           :by_start => count == @start_count() and result == @nth_start(n)
           :by_position => count == @padded_count() and result == @nth_padded(n)
-          :around_event(id) => count == @starts_around(id).size() and result == @nth_around(id, n)
+          :around_event(id) => count == @windows_around(id).size() and result == @nth_around(id, n)
           :background => count == @background_count() and result == @nth_background(n)
           :around_any_event | :around_kind(_) => false
         }
@@ -227,7 +237,7 @@ pub fn Index.draw(self, sampling: Sampling, edit rng: Rng) -> Window fails Nothi
       and any Rng.below(_, events) returned chosen {
         events == ids.size
           and last Rng.below(_, count) returned n
-          and count == @starts_around(ids[chosen]).size()
+          and count == @windows_around(ids[chosen]).size()
           and result == @nth_around(ids[chosen], n)
       }
   }
@@ -272,14 +282,14 @@ pub fn Index.is_empty(self, sampling: Sampling) -> Bool {
     proof kind_targets_are_right(self, kind)
   }
 
-  prove every id: EventId { (@starts_around(id).size() > 0) == @has_window_around(id) } by {
+  prove every id: EventId { (@windows_around(id).size() > 0) == @has_window_around(id) } by {
     windows_around_exist(self, id)
   }
 
   match sampling {
     :by_start => @start_count() == 0
     :by_position => @padded_count() == 0
-    :around_event(id) => @starts_around(id).size() == 0
+    :around_event(id) => @windows_around(id).size() == 0
     :around_any_event => @targets.ids.is_empty()
     :around_kind(kind) => not @kind_targets.has(kind)
     :background => @background_count() == 0
@@ -311,7 +321,7 @@ spec fn Index.is_drawn_from(
       window == @nth_padded(n) and identical(after, rest)
     }
     :around_event(id) => {
-      (n, rest) = choice(before, @starts_around(id).size())
+      (n, rest) = choice(before, @windows_around(id).size())
       window == @nth_around(id, n) and identical(after, rest)
     }
     :background => {
@@ -321,7 +331,7 @@ spec fn Index.is_drawn_from(
     :around_any_event | :around_kind(_) => {
       ids = @events_to_choose(sampling)
       (chosen, between) = choice(before, ids.size)
-      (n, rest) = choice(between, @starts_around(ids[chosen]).size())
+      (n, rest) = choice(between, @windows_around(ids[chosen]).size())
       window == @nth_around(ids[chosen], n) and identical(after, rest)
     }
   }

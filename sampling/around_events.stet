@@ -1,9 +1,9 @@
 // Drawing around events. A window is around an event if it holds all of it, or lies inside one
-// that's too long for that. Only legal starts are used, so there's never any padding.
+// that's too long for that. Only legal starts are used, so there's no padding, except of a clip.
 
 part of random_windows
 
-// Events to choose among, and the numbers of the legal starts around each.
+// Events to choose among, and the numbers of the windows around each.
 type Targets { ids: List<EventId>, starts: EventSpans }
   claim @ids == @starts.given.map(event => event.id)
 
@@ -15,15 +15,36 @@ fn Targets.of(take events: List<EventSpan>) -> Targets {
   Targets { ids, starts: EventSpans.of(events) }
 }
 
-// Returns the numbers of the legal starts around an event. There are none if there's no such event.
+// Returns the numbers of the legal starts around an event. There are none if there's no such event,
+// or if it's in a clip, even a padded one.
 pub fn Index.starts_around(self, id: EventId) -> Span {
   claim 0 <= result.start <= result.end <= @start_count()
 
-  tickets_around(@layout, @starts, @window_size, id)
+  starts_around(@layout, @starts, @window_size, id)
 }
 
-// This and `reachable_events` take an index's parts, since `Index.new` needs them to make one.
-fn tickets_around(layout: Layout, starts: Tickets, window_size: Int, id: EventId) -> Span {
+// Returns the numbers of the windows around an event, which are legal starts or a padded clip's.
+fn Index.windows_around(self, id: EventId) -> Span {
+  tickets_around(@layout, @starts, @padded, @window_size, @pad_clips, id)
+}
+
+// These two and `reachable_events` take an index's parts, since `Index.new` needs them to make one.
+fn tickets_around(
+  layout: Layout,
+  starts: Tickets,
+  padded: Tickets,
+  window_size: Int,
+  pad_clips: Bool,
+  id: EventId,
+) -> Span {
+  if pad_clips and find_event(layout.sources, id) is not none {
+    if clip_tickets(layout, starts, padded, window_size, id.source) is some(clip) { return clip }
+  }
+
+  starts_around(layout, starts, window_size, id)
+}
+
+fn starts_around(layout: Layout, starts: Tickets, window_size: Int, id: EventId) -> Span {
   require window_size >= 1 and starts.bounds.size == layout.stretches.size + 1
   claim 0 <= result.start <= result.end <= starts.count()
 
@@ -34,33 +55,42 @@ fn tickets_around(layout: Layout, starts: Tickets, window_size: Int, id: EventId
 }
 
 // Lists the events that have no window around them, in order. Such an event has unusable positions,
-// or is in a stretch that's too short, and is never drawn.
+// or is in a stretch that's too short and isn't a padded clip. It's never drawn.
 pub fn Index.unreachable_events(self) -> List<EventId> {
   claim never panics
   claim every id: EventId {
-    result.has(id) == (@has_event(id) and @starts_around(id).size() == 0)
+    result.has(id) == (@has_event(id) and @windows_around(id).size() == 0)
   }
 
   claim are_in_order(result)
 
-  event_ids(@layout.sources).filter(id => @starts_around(id).size() == 0)
+  event_ids(@layout.sources).filter(id => @windows_around(id).size() == 0)
 }
 
-fn reachable_events(layout: Layout, starts: Tickets, window_size: Int) -> List<EventSpan> {
+fn reachable_events(
+  layout: Layout,
+  starts: Tickets,
+  padded: Tickets,
+  window_size: Int,
+  pad_clips: Bool,
+) -> List<EventSpan> {
   require window_size >= 1 and starts.bounds.size == layout.stretches.size + 1
   claim every id: EventId {
     result.map(event => event.id).has(id)
-      == (tickets_around(layout, starts, window_size, id).size() > 0)
+      == (tickets_around(layout, starts, padded, window_size, pad_clips, id).size() > 0)
   }
 
   claim every event in result {
-    event.span == tickets_around(layout, starts, window_size, event.id)
+    event.span == tickets_around(layout, starts, padded, window_size, pad_clips, event.id)
   }
 
   claim are_in_order(result.map(event => event.id))
 
-  var events = event_ids(layout.sources)
-    .map(id => EventSpan { id, span: tickets_around(layout, starts, window_size, id) })
+  var events = event_ids(layout.sources).map(id => EventSpan {
+    id,
+    span: tickets_around(layout, starts, padded, window_size, pad_clips, id),
+  })
+
   events.retain(event => event.span.start < event.span.end)
   events
 }
@@ -91,24 +121,40 @@ fn find_event(sources: [Source], id: EventId) -> Span? {
 }
 
 fn Index.draw_among(self, targets: Targets, edit rng: Rng) -> Window {
-  proved require targets.ids.size > 0 and every id in targets.ids { @starts_around(id).size() > 0 }
+  proved require targets.ids.size > 0 and every id in targets.ids { @windows_around(id).size() > 0 }
 
   @draw_around(targets.ids[rng.below(targets.ids.size)], edit rng)
 }
 
 fn Index.draw_around(self, id: EventId, edit rng: Rng) -> Window {
-  proved require @starts_around(id).size() > 0
+  proved require @windows_around(id).size() > 0
 
-  @nth_around(id, rng.below(@starts_around(id).size()))
+  @nth_around(id, rng.below(@windows_around(id).size()))
 }
 
 // Returns the window that has this number among those around an event.
 fn Index.nth_around(self, id: EventId, n: Int) -> Window {
-  proved require 0 <= n < @starts_around(id).size()
+  proved require 0 <= n < @windows_around(id).size()
   claim @is_around(id, result.source, result.offset) and result.event == id.event
-  claim result.size == @window_size and @is_clear(result.source, result.offset, @window_size)
-  claim result.pad_before == 0 and result.pad_after == 0
-  claim @starts_before(result.source, result.offset) == @starts_around(id).start + n
+  claim @is_clear(result.source, result.offset, result.size)
+  claim if @is_padded_clip(id.source) {
+    result.offset == 0
+      and result.size == @layout.sources[id.source].length
+      and result.pad_before == n
+      and result.pad_after == @window_size - result.size - n
+      and result.pad_after >= 0
+  } else {
+    result.size == @window_size
+      and result.pad_before == 0
+      and result.pad_after == 0
+      and @starts_before(result.source, result.offset) == @starts_around(id).start + n
+  }
+
+  if @clip_windows(id.source) is not none {
+    size = @layout.sources[id.source].length
+    pad_after = @window_size - size - n
+    return Window { source: id.source, offset: 0, size, pad_before: n, pad_after, event: id.event }
+  }
 
   Window { ..@nth_start(@starts_around(id).start + n), event: id.event }
 }
@@ -140,7 +186,7 @@ pub spec fn Index.is_around(self, id: EventId, source: Int, offset: Int) -> Bool
 }
 
 pub spec fn Index.has_window_around(self, id: EventId) -> Bool {
-  any offset: Int {
+  (@has_event(id) and @is_padded_clip(id.source)) or any offset: Int {
     @is_clear(id.source, offset, @window_size) and @is_around(id, id.source, offset)
   }
 }
@@ -174,7 +220,7 @@ pub proof fn no_window_around_is_missed(index: Index, id: EventId, offset: Int) 
 }
 
 proof fn windows_around_exist(index: Index, id: EventId) {
-  claim (index.starts_around(id).size() > 0) == index.has_window_around(id)
+  claim (index.windows_around(id).size() > 0) == index.has_window_around(id)
 
   prove every offset: Int {
     if index.is_clear(id.source, offset, index.window_size)

@@ -124,13 +124,13 @@ spec fn are_split_by_kind(
 pub proof fn kind_targets_are_right(index: Index, kind: Text) {
   spec ids = index.events_to_choose(:around_kind(kind))
   claim every id: EventId {
-    ids.has(id) == (index.is_of_kind(id, kind) and index.starts_around(id).size() > 0)
+    ids.has(id) == (index.is_of_kind(id, kind) and index.windows_around(id).size() > 0)
   }
 
   claim are_in_order(ids)
   claim index.kind_targets.has(kind) == (ids.size > 0)
   claim if index.kind_targets.get(kind) is some(targets) {
-    every event in targets.starts.given { event.span == index.starts_around(event.id) }
+    every event in targets.starts.given { event.span == index.windows_around(event.id) }
   }
 
   filtering_keeps_order(index.layout.sources, index.targets.starts.given, kind)

@@ -34,11 +34,11 @@ pub fn Index.chance(self, sampling: Sampling, source: Int, position: Int) -> Cha
     :by_start => Chance.of(@starts_covering(source, position).size(), @start_count())
     :by_position => Chance.of(@padded_covering(source, position).size(), @padded_count())
     :around_event(id) => {
-      around = @starts_around(id)
-      Chance.of(around.overlap(@starts_covering(source, position)), around.size())
+      around = @windows_around(id)
+      Chance.of(around.overlap(@windows_covering(source, position)), around.size())
     }
-    :around_any_event => @targets.starts.chance_of(@starts_covering(source, position))
-    :around_kind(kind) => @kind_targets[kind].starts.chance_of(@starts_covering(source, position))
+    :around_any_event => @targets.starts.chance_of(@windows_covering(source, position))
+    :around_kind(kind) => @kind_targets[kind].starts.chance_of(@windows_covering(source, position))
     :background => Chance.of(@background_covering(source, position).size(), @background_count())
   }
 }
@@ -50,11 +50,11 @@ spec fn Index.hits(self, sampling: Sampling, source: Int, position: Int) -> Int 
     return 0
   }
 
-  covering = @starts_covering(source, position)
+  covering = @windows_covering(source, position)
   match sampling {
-    :by_start => covering.size()
+    :by_start => @starts_covering(source, position).size()
     :by_position => if @is_clear(source, position, 1) { @window_size } else { 0 }
-    :around_event(id) => @starts_around(id).overlap(covering)
+    :around_event(id) => @windows_around(id).overlap(covering)
     :around_any_event => @targets.starts.hits(covering)
     :around_kind(kind) => if @kind_targets.get(kind) is some(targets) {
       targets.starts.hits(covering)
@@ -71,7 +71,7 @@ spec fn Index.outcomes(self, sampling: Sampling) -> Int {
   match sampling {
     :by_start => @start_count()
     :by_position => @padded_count()
-    :around_event(id) => @starts_around(id).size()
+    :around_event(id) => @windows_around(id).size()
     :around_any_event => @targets.starts.outcomes()
     :around_kind(kind) => if @kind_targets.get(kind) is some(targets) {
       targets.starts.outcomes()
@@ -104,12 +104,19 @@ pub proof fn starts_covering_are_right(index: Index, source: Int, position: Int,
     == index.nth_start(n).covers(source, position)
 }
 
-// So they also say which of the windows that are drawn around an event cover it.
+// The same, among the windows that are drawn around events. Each of a clip's covers all of it.
+fn Index.windows_covering(self, source: Int, position: Int) -> Span {
+  require @has_position(source, position)
+
+  @clip_windows(source) else @starts_covering(source, position)
+}
+
+// Those numbers say which of the windows around an event cover the position.
 pub proof fn windows_around_cover(index: Index, id: EventId, source: Int, position: Int, n: Int) {
-  require index.has_position(source, position) and 0 <= n < index.starts_around(id).size()
+  require index.has_position(source, position) and 0 <= n < index.windows_around(id).size()
 
   claim index.nth_around(id, n).covers(source, position)
-    == index.starts_covering(source, position).has(index.starts_around(id).start + n)
+    == index.windows_covering(source, position).has(index.windows_around(id).start + n)
 
-  starts_covering_are_right(index, source, position, index.starts_around(id).start + n)
+  starts_covering_are_right(index, source, position, index.windows_around(id).start + n)
 }

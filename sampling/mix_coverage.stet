@@ -70,7 +70,7 @@ fn Mix.ways_to_ask(self, source: Int, position: Int) -> List<Sampling> {
   claim every way, _ in @weights { result.has(way) or @index.hits(way, source, position) == 0 }
 
   // Where there are more events than the mix has ways, it's quicker to ask every way.
-  covering = @index.starts_covering(source, position)
+  covering = @index.windows_covering(source, position)
   near = @index.targets.starts.overlapping(covering, limit: @weights.size)
   if near.size > @weights.size { return @weights.keys() }
 
@@ -208,7 +208,7 @@ proof fn hits_need_a_near_event(
 ) {
   require index.has_position(source, position)
   require every event in index.targets.starts.given {
-    near.has(event) == event_spans.overlaps(event.span, index.starts_covering(source, position))
+    near.has(event) == event_spans.overlaps(event.span, index.windows_covering(source, position))
   }
 
   claim if way is :around_event(id) and index.hits(way, source, position) != 0 {
