@@ -194,7 +194,7 @@ fn main() {
     margin = size / 8
     index = Index.new(sources, size, margin)
     for sampling in sweep.samplings(sources) {
-      groups = sweep.outcomes(sources, size, sampling, margin)
+      groups = sweep.outcomes(sources, size, sampling, margin, index.pad_clips)
       check_windows(index, sampling, groups)
       if groups.is_empty() { continue }
       check_chances(index, sampling, groups)

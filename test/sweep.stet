@@ -11,23 +11,29 @@ pub fn outcomes(
   size: Int,
   sampling: Sampling,
   margin: Int,
+  pad_clips: Bool,
 ) -> List<List<Window>> {
   padded = padded_windows(sources, size)
   legal = padded.filter(window => window.size == size)
+
+  // A clip's windows are the padded ones that hold all of it.
+  whole = padded.filter(
+    window => window.size == size or (pad_clips and window.size == sources[window.source].length)
+  )
 
   var groups = List<List<Window>>()
   match sampling {
     :by_start => groups.push(legal)
     :by_position => groups.push(padded)
-    :around_event(id) => groups.push(windows_around(sources, legal, id))
+    :around_event(id) => groups.push(windows_around(sources, whole, id))
     :around_any_event => {
-      for id in event_ids(sources) { groups.push(windows_around(sources, legal, id)) }
+      for id in event_ids(sources) { groups.push(windows_around(sources, whole, id)) }
     }
     :around_kind(kind) => {
       for source, described in sources {
         for event, label in described.kinds {
           if label == kind {
-            groups.push(windows_around(sources, legal, EventId { source, event }))
+            groups.push(windows_around(sources, whole, EventId { source, event }))
           }
         }
       }
@@ -109,10 +115,10 @@ fn is_background(source: Source, window: Window, margin: Int) -> Bool {
   )
 }
 
-// The legal windows that have as much of an event as a window could hold.
-fn windows_around(sources: [Source], legal: [Window], id: EventId) -> List<Window> {
+// The candidates that have as much of an event as a window could hold.
+fn windows_around(sources: [Source], candidates: [Window], id: EventId) -> List<Window> {
   event = sources[id.source].events[id.event]
-  legal
+  candidates
     .filter(window => {
       held = min(window.offset + window.size, event.end) - max(window.offset, event.start)
       window.source == id.source and held == min(window.size, event.end - event.start)

@@ -76,8 +76,9 @@ test "events with no window are reported, and never drawn" {
 }
 
 test "the unreachable events are the model's" (sketches: List<Sketch>, size: WindowSize) {
-  sources = model.sources_from(sketches.first_items(4))
-  expected =
-    model.event_ids(sources).filter(id => model.windows_around(sources, size, id).is_empty())
-  expect Index.new(sources, size).unreachable_events() == expected
+  pad_clips = each(false, true)
+  sources = model.sources_for(sketches.first_items(4), size, pad_clips)
+  expected = model.event_ids(sources)
+    .filter(id => model.windows_around(sources, size, id, pad_clips).is_empty())
+  expect Index.new(sources, size, pad_clips: pad_clips).unreachable_events() == expected
 }

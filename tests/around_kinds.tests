@@ -51,13 +51,15 @@ test "a source lists no kinds, or one for each event" {
 }
 
 test "the kinds and their windows are the model's" (sketches: List<Sketch>, size: WindowSize) {
-  sources = model.sources_from(sketches.first_items(4))
-  index = Index.new(sources, size)
-  expect index.kinds() == model.kind_counts(sources, size)
+  pad_clips = each(false, true)
+  sources = model.sources_for(sketches.first_items(4), size, pad_clips)
+  index = Index.new(sources, size, pad_clips: pad_clips)
+  expect index.kinds() == model.kind_counts(sources, size, pad_clips)
 
   var rng = random.new(1)
   for kind in model.kinds {
-    expected = model.outcomes(sources, size, :around_kind(kind)).flat_map(group => group)
+    expected = model.outcomes(sources, size, :around_kind(kind), pad_clips: pad_clips)
+      .flat_map(group => group)
     expect index.is_empty(:around_kind(kind)) == expected.is_empty()
     for _ in expected {
       expect expected.has(index.draw(:around_kind(kind), edit rng))

@@ -3,7 +3,7 @@ import random_windows {
   BarredSource, Chance, EventId, Index, KindCount, NoSuchPosition, NothingToDraw, Part, Sampling,
   ShortSource, Source, Span, Window,
 }
-import ./model { span }
+import ./model { Margin, Sketch, WindowSize, span }
 
 // The owner worked out the answers for these by hand, with windows of 4.
 const library: List<Source> = [
@@ -194,4 +194,46 @@ test "clips can be padded in an index that has as many windows as an Int can cou
   expect index.padded_count() == Int.max_value()
   expect window.size == 1 and window.pad_before + window.pad_after == size - 1
   expect index.chance(:around_any_event, window.source, 0) == Chance.of(1, 1)
+}
+
+test "the windows that are drawn around each event are the model's" (
+  sketches: List<Sketch>,
+  size: WindowSize,
+) {
+  sources = model.sources_for(sketches.first_items(4), size, pad_clips: true)
+  index = Index.new(sources, size, pad_clips: true)
+  var rng = random.new(1)
+  for event in model.event_ids(sources) {
+    expected = model.windows_around(sources, size, event, pad_clips: true)
+    drawn = List.filled_by(30 * expected.size, _ => index.draw(:around_event(event), edit rng))
+    expect Set.of(drawn) == Set.of(expected)
+  }
+}
+
+test "padding affects nothing but the events in clips" (
+  sketches: List<Sketch>,
+  size: WindowSize,
+  margin: Margin,
+) {
+  sources = model.sources_for(sketches.first_items(4), size, pad_clips: true)
+  plain = Index.new(sources, size, margin)
+  index = Index.new(sources, size, margin, pad_clips: true)
+  expect index.short_sources() == plain.short_sources()
+  expect index.sources_without_background() == plain.sources_without_background()
+
+  var ways: List<Sampling> = [:by_start, :by_position, :background]
+  for event in model.event_ids(sources) {
+    expect index.starts_around(event) == plain.starts_around(event)
+    if sources[event.source].length >= size { ways.push(:around_event(event)) }
+  }
+
+  var rng = random.new(1), plain_rng = random.new(1)
+  for way in ways {
+    expect index.is_empty(way) == plain.is_empty(way)
+    if index.is_empty(way) { continue }
+    window = index.draw(way, edit rng)
+    expect window == plain.draw(way, edit plain_rng)
+    expect index.chance(way, window.source, window.offset)
+      == plain.chance(way, window.source, window.offset)
+  }
 }

@@ -45,14 +45,15 @@ test "every position's chance is the model's" (
   size: WindowSize,
   margin: Margin,
 ) {
-  sources = model.sources_from(sketches.first_items(3))
-  index = Index.new(sources, size, margin)
+  pad_clips = each(false, true)
+  sources = model.sources_for(sketches.first_items(3), size, pad_clips)
+  index = Index.new(sources, size, margin, pad_clips)
   var samplings: List<Sampling> = [:by_start, :by_position, :around_any_event]
   for id in model.event_ids(sources) { samplings.push(:around_event(id)) }
   for kind in model.kinds { samplings.push(:around_kind(kind)) }
 
   for sampling in samplings {
-    groups = model.outcomes(sources, size, sampling, margin)
+    groups = model.outcomes(sources, size, sampling, margin, pad_clips)
     for number, source in sources {
       for position in 0..source.length {
         if groups.is_empty() {

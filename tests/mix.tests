@@ -130,12 +130,13 @@ test "a mix's draws and chances are the model's" (
   margin: Margin,
   picks: List<(u8, u8)>,
 ) {
-  sources = model.sources_from(sketches.first_items(3))
+  pad_clips = each(false, true)
+  sources = model.sources_for(sketches.first_items(3), size, pad_clips)
   ways = sweep.samplings(sources)
   parts =
     picks.first_items(6).map(((way, weight)) => weighted(ways[Int(way) % ways.size], weight % 4))
   if parts.any(part => part.weight > 0) {
-    compare_with_model(Index.new(sources, size, margin), parts)
+    compare_with_model(Index.new(sources, size, margin, pad_clips), parts)
   }
 }
 
@@ -146,7 +147,9 @@ test "a mix of many ways asks all those that cover a position" (
 ) {
   // With a way for each event, the mix finds its ways by the events near the position.
   busy = Source { length: 30, events: List.filled_by(10, k => Span.at(k)) }
-  index = Index.new(model.sources_from(sketches.first_items(2)) + [busy], size)
+  pad_clips = each(false, true)
+  sources = model.sources_for(sketches.first_items(2), size, pad_clips) + [busy]
+  index = Index.new(sources, size, pad_clips: pad_clips)
   var ways = sweep.samplings(index.sources()).filter(way => not index.is_empty(way))
   ways.remove(Int(skipped) % ways.size)
   compare_with_model(
@@ -158,7 +161,13 @@ test "a mix of many ways asks all those that cover a position" (
 fn compare_with_model(index: Index, parts: [Part]) {
   mix = index.mix(parts)
   groups = parts.map(
-    part => model.outcomes(index.sources(), index.window_size, part.sampling, index.margin)
+    part => model.outcomes(
+      index.sources(),
+      index.window_size,
+      part.sampling,
+      index.margin,
+      index.pad_clips,
+    )
   )
   var rng = random.new(1)
   for at, part in parts {

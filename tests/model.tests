@@ -46,6 +46,17 @@ pub fn sources_from(sketches: [Sketch]) -> List<Source> {
   })
 }
 
+// Few sketches are short and undamaged, so when clips are padded, this makes every other one a
+// clip.
+pub fn sources_for(sketches: [Sketch], size: WindowSize, pad_clips: Bool) -> List<Source> {
+  sources_from(List.filled_by(sketches.size, at => {
+    sketch = sketches[at]
+    if not pad_clips or at % 2 == 1 { return sketch }
+    unusable = sketch.unusable.first_items(if sketch.length % 4 == 0 { 1 } else { 0 })
+    Sketch { ..sketch, length: sketch.length % size, unusable }
+  }))
+}
+
 pub fn is_usable(source: Source, position: Int) -> Bool {
   0 <= position < source.length and not source.unusable.any(bad => bad.start <= position < bad.end)
 }
@@ -155,20 +166,42 @@ fn events_of_kind(sources: [Source], kind: Text) -> List<EventId> {
   })
 }
 
-pub fn kind_counts(sources: [Source], size: Int) -> List<KindCount> {
+pub fn kind_counts(sources: [Source], size: Int, pad_clips: Bool) -> List<KindCount> {
   var counts = List<KindCount>()
   for label in sources.flat_map(source => source.kinds) {
     kind = label else continue
     ids = events_of_kind(sources, kind)
-    with_window = ids.count(id => not windows_around(sources, size, id).is_empty())
+    with_window = ids.count(id => not windows_around(sources, size, id, pad_clips).is_empty())
     counts.push_unique(KindCount { kind, events: ids.size, with_window })
   }
 
   counts
 }
 
-// The legal windows that have as much of an event as a window could hold.
-pub fn windows_around(sources: [Source], size: Int, id: EventId) -> List<Window> {
+// The legal windows that have as much of an event as a window could hold. Or, for a padded clip,
+// all of it with each split of the blanks, unless that would include an unusable position.
+pub fn windows_around(
+  sources: [Source],
+  size: Int,
+  id: EventId,
+  pad_clips: Bool = false,
+) -> List<Window> {
+  length = sources[id.source].length
+  if pad_clips and length < size {
+    if List.filled_by(length, at => at).any(at => not is_usable(sources[id.source], at)) {
+      return []
+    }
+
+    return List.filled_by(size - length + 1, pad_after => Window {
+      source: id.source,
+      offset: 0,
+      size: length,
+      pad_before: size - length - pad_after,
+      pad_after,
+      event: id.event,
+    })
+  }
+
   event = sources[id.source].events[id.event]
   positions = List.filled_by(event.end - event.start, step => event.start + step)
   legal_windows(sources, size)
@@ -190,13 +223,15 @@ pub fn outcomes(
   size: Int,
   sampling: Sampling,
   margin: Int = 0,
+  pad_clips: Bool = false,
 ) -> List<List<Window>> {
   groups: List<List<Window>> = match sampling {
     :by_start => [legal_windows(sources, size)]
     :by_position => [padded_windows(sources, size)]
-    :around_event(id) => [windows_around(sources, size, id)]
-    :around_any_event => event_ids(sources).map(id => windows_around(sources, size, id))
-    :around_kind(kind) => events_of_kind(sources, kind).map(id => windows_around(sources, size, id))
+    :around_event(id) => [windows_around(sources, size, id, pad_clips)]
+    :around_any_event => event_ids(sources).map(id => windows_around(sources, size, id, pad_clips))
+    :around_kind(kind) =>
+      events_of_kind(sources, kind).map(id => windows_around(sources, size, id, pad_clips))
     :background => [background_windows(sources, size, margin)]
   }
 
