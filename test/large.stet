@@ -121,6 +121,24 @@ fn time_mix_chances(source: Source) -> Duration {
   best_time(k => { _ = mix.chance(0, k) })
 }
 
+// A library of a million clips has one call in each, and a mix of all its kinds stays quick.
+fn check_clips() {
+  var rng = random.new(4)
+  clips = List.filled_by(1_000_000, number => {
+    length = rng.between(1, window_size - 1)
+    Source { length, events: [Span.at(rng.below(length))], kinds: ["kind {number % kind_count}"] }
+  })
+
+  started = Clock.monotonic()
+  index = Index.new(clips + [Source { length: hour }], window_size, pad_clips: true)
+  log_time("indexing a million clips", started)
+  if not index.unreachable_events().is_empty() { panic("a clip's event has no window") }
+
+  check_draws(index, "around clips", :around_any_event)
+  check_labels(index)
+  check_mix_speed(index)
+}
+
 // This is the hardest sum, since each event has a different number of windows.
 fn check_crowded_edge() {
   events = List.filled_by(window_size, position => Span.at(position))
@@ -219,6 +237,7 @@ fn main() {
   check_labels(index)
   check_mix_speed(index)
   check_other_kinds()
+  check_clips()
   check_crowded_edge()
   check_long_event()
   check_far_events()

@@ -41,12 +41,27 @@ fn awkward_sources(size: Int) -> List<Source> {
   ]
 }
 
+// These have clips from one position to nearly a window, between sources that have legal starts.
+fn clip_sources(size: Int) -> List<Source> {
+  half = size / 2
+  [
+    Source { length: 1, events: [Span.at(0)], kinds: ["owl"] },
+    Source { length: size + half, events: [Span.at(half)], kinds: ["owl"] },
+    Source { length: half, events: [span(0, half), Span.at(9)], kinds: ["bat", "owl"] },
+    Source { length: half, unusable: [Span.at(half - 1)], events: [Span.at(0)], kinds: ["owl"] },
+    Source { length: size - 1, events: [Span.at(half)] },
+    Source { length: size + 9 },
+  ]
+}
+
 // The windows that the package numbers are the model's, in the same order.
 fn check_windows(index: Index, sampling: Sampling, groups: [List<Window>]) {
   numbered = match sampling {
     :by_start => List.filled_by(index.start_count(), n => index.nth_start(n))
     :by_position => List.filled_by(index.padded_count(), n => index.nth_padded(n))
     :around_event(id) => {
+      // A padded clip's windows have no public numbers, so only `check_evenness` sees them.
+      if index.pad_clips and index.sources()[id.source].length < index.window_size { return }
       starts = index.starts_around(id)
       List.filled_by(starts.size(), n => Window {
         ..index.nth_start(starts.start + n),
@@ -186,25 +201,28 @@ fn stop(message: Str) {
 
 fn nat(n: Int) -> Nat { Nat.from_u64(u64(n)) }
 
+fn check_index(index: Index, edit rng: random.Rng) {
+  for sampling in sweep.samplings(index.sources()) {
+    groups =
+      sweep.outcomes(index.sources(), index.window_size, sampling, index.margin, index.pad_clips)
+    check_windows(index, sampling, groups)
+    if groups.is_empty() { continue }
+    check_chances(index, sampling, groups)
+
+    draws = List.filled_by(draw_count, _ => index.draw(sampling, edit rng))
+    check_coverage(index, sampling, draws)
+    check_evenness(sampling, groups, draws)
+  }
+
+  check_mix(index, edit rng)
+}
+
 fn main() {
   var rng = random.new(1)
   for size in [1023, 48_000] {
     Log.line("window size {size}")
-    sources = awkward_sources(size)
-    margin = size / 8
-    index = Index.new(sources, size, margin)
-    for sampling in sweep.samplings(sources) {
-      groups = sweep.outcomes(sources, size, sampling, margin, index.pad_clips)
-      check_windows(index, sampling, groups)
-      if groups.is_empty() { continue }
-      check_chances(index, sampling, groups)
-
-      draws = List.filled_by(draw_count, _ => index.draw(sampling, edit rng))
-      check_coverage(index, sampling, draws)
-      check_evenness(sampling, groups, draws)
-    }
-
-    check_mix(index, edit rng)
+    check_index(Index.new(awkward_sources(size), size, margin: size / 8), edit rng)
+    check_index(Index.new(clip_sources(size), size, pad_clips: true), edit rng)
   }
 
   check_huge_source(edit rng)
