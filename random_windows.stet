@@ -202,6 +202,19 @@ pub fn Index.draw(self, sampling: Sampling, edit rng: Rng) -> Window fails Nothi
     result.pad_before + result.size + result.pad_after == @window_size
   }
 
+  // Except by position, a window has blanks only if the caller asked for clips, and it's all of
+  // one.
+  claim if succeeds
+      and sampling is not :by_position
+      and (result.pad_before != 0 or result.pad_after != 0) {
+    @pad_clips
+      and result.event is not none
+      and result.pad_before >= 0
+      and result.pad_after >= 0
+      and result.offset == 0
+      and result.size == @layout.sources[result.source].length
+  }
+
   claim if succeeds and sampling is :around_kind(kind) {
     result.event is some(event) and @is_of_kind(EventId { source: result.source, event }, kind)
   }

@@ -37,6 +37,9 @@ fn tickets_around(
   pad_clips: Bool,
   id: EventId,
 ) -> Span {
+  proved require are_tickets_for(layout, starts, padded, window_size)
+  claim 0 <= result.start <= result.end
+
   if pad_clips and find_event(layout.sources, id) is not none {
     if clip_tickets(layout, starts, padded, window_size, id.source) is some(clip) { return clip }
   }
@@ -74,7 +77,7 @@ fn reachable_events(
   window_size: Int,
   pad_clips: Bool,
 ) -> List<EventSpan> {
-  require window_size >= 1 and starts.bounds.size == layout.stretches.size + 1
+  proved require are_tickets_for(layout, starts, padded, window_size)
   claim every id: EventId {
     result.map(event => event.id).has(id)
       == (tickets_around(layout, starts, padded, window_size, pad_clips, id).size() > 0)
@@ -201,9 +204,15 @@ pub proof fn starts_around_are_right(index: Index, id: EventId, n: Int) {
 
 // No window around an event has two numbers.
 pub proof fn windows_around_are_distinct(index: Index, id: EventId, m: Int, n: Int) {
-  require 0 <= m < n < index.starts_around(id).size()
+  require 0 <= m < n < index.windows_around(id).size()
 
-  claim index.nth_around(id, m).offset < index.nth_around(id, n).offset
+  spec a = index.nth_around(id, m)
+  spec b = index.nth_around(id, n)
+  claim if index.is_padded_clip(id.source) {
+    a.pad_before < b.pad_before
+  } else {
+    a.offset < b.offset
+  }
 }
 
 // Every legal window around an event has a number.
@@ -212,7 +221,7 @@ pub proof fn no_window_around_is_missed(index: Index, id: EventId, offset: Int) 
   require index.is_around(id, id.source, offset)
 
   spec n = index.starts_before(id.source, offset) - index.starts_around(id).start
-  claim 0 <= n < index.starts_around(id).size()
+  claim 0 <= n < index.windows_around(id).size()
   claim index.nth_around(id, n).offset == offset
 
   no_start_is_missed(index, id.source, offset)
@@ -225,13 +234,13 @@ proof fn windows_around_exist(index: Index, id: EventId) {
   prove every offset: Int {
     if index.is_clear(id.source, offset, index.window_size)
         and index.is_around(id, id.source, offset) {
-      index.starts_around(id).size() > 0
+      index.windows_around(id).size() > 0
     }
   } by {
     no_window_around_is_missed(index, id, offset)
   }
 
-  if index.starts_around(id).size() > 0 {
+  if index.windows_around(id).size() > 0 {
     prove index.is_around(id, id.source, index.nth_around(id, 0).offset)
   }
 }

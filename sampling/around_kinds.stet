@@ -133,6 +133,14 @@ pub proof fn kind_targets_are_right(index: Index, kind: Text) {
     every event in targets.starts.given { event.span == index.windows_around(event.id) }
   }
 
+  prove every id in index.targets.ids {
+    any event in index.targets.starts.given { event.id == id }
+  }
+
+  prove every event in index.targets.starts.given {
+    if index.is_of_kind(event.id, kind) { ids.has(event.id) }
+  }
+
   filtering_keeps_order(index.layout.sources, index.targets.starts.given, kind)
 }
 

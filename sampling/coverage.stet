@@ -118,5 +118,11 @@ pub proof fn windows_around_cover(index: Index, id: EventId, source: Int, positi
   claim index.nth_around(id, n).covers(source, position)
     == index.windows_covering(source, position).has(index.windows_around(id).start + n)
 
-  starts_covering_are_right(index, source, position, index.windows_around(id).start + n)
+  if index.is_padded_clip(id.source) {
+    if source != id.source {
+      clips_are_apart(index, min(source, id.source), max(source, id.source))
+    }
+  } else {
+    starts_covering_are_right(index, source, position, index.starts_around(id).start + n)
+  }
 }
