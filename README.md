@@ -40,28 +40,28 @@ Sources, events and positions count from 0, and a `Span` leaves out its `end`. S
 |-|-|
 | `:by_start` | Every legal start, which is one whose whole window is usable. Positions near an edge are covered less often. |
 | `:by_position` | Every usable position's being covered. A window may hang over the end of a source or of a usable stretch, and that part is padding. |
-| `:around_event(EventId { source, event })` | Every legal start whose window holds the whole event, or lies inside an event that's longer than a window. |
-| `:around_any_event` | Every event that has such a start, and then each of its starts. `window.event` says which it was. |
+| `:around_event(EventId { source, event })` | Every legal start whose window holds the whole event, or lies inside an event that's longer than a window. In a [padded clip](#short-clips), every split of the blanks. |
+| `:around_any_event` | Every event that has such a window, and then each of its windows. `window.event` says which it was. |
 | `:around_kind("owl")` | The same, among the events of one kind, in all sources. |
 | `:background` | Every background start, which is a legal start whose window has no position of an event or its margin. |
 
-An excerpt is `pad_before` blanks, then `data[offset..offset + size]`, then `pad_after` blanks. The three add up to the window size, and only `:by_position` has blanks.
+An excerpt is `pad_before` blanks, then `data[offset..offset + size]`, then `pad_after` blanks. The three add up to the window size, and only `:by_position` and a padded clip have blanks.
 
 Padded draws include every usable stretch, however short, so scraps can crowd out good data. With windows of 48,000, a clean hour and one second whose every other sample is unusable, 87% of padded draws hold a single sample. **If you don't want scraps in padded draws, mark them unusable.**
 
 | Other calls | |
 |-|-|
-| `short_sources()` | The sources with no room for a window, each with its longest usable stretch. Only `:by_position` draws from them. |
+| `short_sources()` | The sources with no room for a window, each with its longest usable stretch. Only `:by_position` draws from them, unless they're padded clips. |
 | `unreachable_events()` | The events that no window can be drawn around. |
 | `kinds()` | Each kind, in order of first appearance, with its number of events and how many of those have a window. |
 | `sources_without_background()` | The sources with a legal start but no background start, each with its longest run of usable, unbarred positions, if it has any. |
 | `start_count()`, `nth_start(n)`, `padded_count()`, `nth_padded(n)`, `background_count()`, `nth_background(n)` | Every window by number, to sweep them all or to choose in your own way. |
-| `starts_around(id)` | The numbers of the legal starts around an event. |
+| `starts_around(id)` | The numbers of the legal starts around an event. A clip has none, even if it's padded. |
 | `source.flaw()`, `source.usable_stretches()` | What's wrong with one source, and its runs of usable positions. The second fails if it has a flaw. |
 
 `Index.new` refuses a window size below 1, a negative margin or length, an empty event, a span that's backward or reaches outside its source, a source that lists kinds but not one for each event, and more than 2^63 - 1 padded windows.
 
-Time and memory depend on the number of spans, and not on the lengths. With 100,000 recordings, 2 million unusable stretches and a million events of a thousand kinds, indexing took 0.6 s, and a draw or a chance 1 to 3 µs. That run peaked at 550 MB. A chance around any event or a kind also has to add up the events whose windows can cover that position. If they have different numbers of windows, the exact fraction grows, and the time goes with the square of how many do: 0.3 s for 48,000, and 4 s for 192,000.
+Time and memory depend on the number of spans, and not on the lengths. With 100,000 recordings, 2 million unusable stretches and a million events of a thousand kinds, indexing took 0.6 s, and a draw or a chance 1 to 3 µs. That run peaked at 550 MB. A million padded clips took no longer. A chance around any event or a kind also has to add up the events whose windows can cover that position. If they have different numbers of windows, the exact fraction grows, and the time goes with the square of how many do: 0.3 s for 48,000, and 4 s for 192,000.
 
 ## A balanced training set
 This draws a quarter owls, a quarter frogs and half background, however common each call is.
@@ -116,12 +116,28 @@ the frog is in 1/4 of the draws
 - A part of weight 0 is never picked. If any other has nothing to draw, as with a misspelt kind, every draw and chance fails with an `EmptyPart` that names the first.
 - A mix borrows its index, so it can't outlive it. Make it once, outside your loop, since that's when its parts are checked. In the archive above, a mix of all thousand kinds and background took 2 µs for a draw, and 6 µs for a chance.
 
+## Short clips
+A clip is a source that's shorter than a window, so by default its events are unreachable. **Turn on `pad_clips` if calls that you want come as short clips,** as rare species from a sound library often do. The sign is that `unreachable_events()` names events in such sources, or that `kinds()` shows few of a kind with a window.
+
+```stet
+clip = Source { length: 30, events: [Span { start: 5, end: 20 }], kinds: ["owl"] }
+index = Index.new([Source { length: 1000 }, clip], 50, pad_clips: true)
+window = index.draw(:around_kind("owl"), edit rng)  // All 30 positions, and 20 blanks.
+```
+- A window around an event in a clip is the whole clip, with blanks before and after it. A clip of length L has window size − L + 1 such windows, one for each split of the blanks, and they're equally likely.
+- The event then counts as any other that has a window, in draws, mixes, chances and `kinds()`. So a seed gives other windows around any event, or around that kind, than it does with the option off.
+- **A clip with an unusable position isn't padded,** since each of its windows would include that position. Its events are still reported as unreachable. To use one, trim the clip to its good part first.
+- Nothing else changes. A clip has no legal start, gives no background, and is still reported as short. An event in a short stretch of a longer source still has no window.
+
+Leave it off if whatever reads your excerpts can't take blanks. Background never has any, so a model could learn that blanks mean a call. Filling them with background sound, and not silence, avoids that.
+
 ## What's proved
-These hold for every input and every window size.
+These hold for every input and every window size, whether or not clips are padded.
 - No window that's drawn, in any way or by a mix, crosses into another source or includes an unusable position. With its padding, it has the size that was asked for.
 - Every legal start has exactly one number, and a draw by start is one choice among those numbers.
 - Every usable position is in the same number of padded windows, and a padded draw is one choice among all of them. There's padding only where the usable positions run out.
-- Every legal window that holds an event, or lies inside it, has exactly one number among that event's, and no other window has one. A draw around the event is one choice among those numbers.
+- Every legal window that holds an event, or lies inside it, has exactly one number among that event's, and no other window has one, unless the event is in a padded clip. A draw around the event is one choice among those numbers.
+- With `pad_clips`, an event in a clip that's all usable has exactly one number for each split of the blanks, and no legal start. Each of its windows is the whole clip. No other window around an event has blanks.
 - A draw around any event first makes one choice among the events. Each event that has a window is among those once, and each of the others is reported as unreachable.
 - A draw around a kind does the same among just that kind's events that have a window, each of which is there once.
 - No background window has padding, or a position of an event or its margin. Every background start has exactly one number, in order, and a background draw is one choice among those numbers.
@@ -140,7 +156,7 @@ These hold for every input and every window size.
 - The arguments of `nth_start`, `nth_padded`, `nth_background`, `Chance.of` and `Span`'s methods. One that's out of range panics.
 - The chance around any event, around a kind or of a mix is reduced by `big`'s greatest common divisor, which isn't proved. So every division by it is checked to leave no remainder, and would panic otherwise.
 
-**Only tested:** that real draws come up as often as their chances say, that those three chances are in lowest terms, that a seed gives the windows that it did in earlier versions, that two indexes with different margins agree on all but background, `to_float`, `Span.at`, and the wording of some messages.
-- tests/ compares the windows, reports, chances and mixes with a slow model that looks at every position, on generated sources with window sizes up to 9.
-- test/real_size.stet compares every window and every position's chance with a second model, on one set of awkward sources at sizes 1,023 and 48,000. It then counts a million draws in each way, by position and by window, and a million of a mix, by position and by part. It also checks that draws spread evenly over a source of 3 × 2^61 positions.
-- test/large.stet runs the archive above. It also checks that a chance isn't slowed by a million events that can't cover its position, even under a long event, and that a mix isn't slowed by having a thousand kinds, or by a million events of other kinds.
+**Only tested:** that real draws come up as often as their chances say, that those three chances are in lowest terms, that a seed gives the windows that it did in earlier versions, that two indexes with different margins agree on all but background, that two with and without `pad_clips` agree on all but the events in clips, `to_float`, `Span.at`, and the wording of some messages.
+- tests/ compares the windows, reports, chances and mixes with a slow model that looks at every position, on generated sources with window sizes up to 9, with and without padded clips.
+- test/real_size.stet compares every numbered window and every position's chance with a second model, on one set of awkward sources and one of padded clips, at sizes 1,023 and 48,000. It then counts a million draws in each way, by position and by window, and a million of a mix, by position and by part. It also checks that draws spread evenly over a source of 3 × 2^61 positions.
+- test/large.stet runs the archive and the million clips above. It also checks that a chance isn't slowed by a million events that can't cover its position, even under a long event, and that a mix isn't slowed by having a thousand kinds, or by a million events of other kinds.

@@ -37,6 +37,14 @@ test "the README's owls and frogs give what it shows" {
   expect "{mix.chance(0, 500)}" == "1/4"
 }
 
+test "the README's clip gives what it says" {
+  clip = Source { length: 30, events: [span(5, 20)], kinds: ["owl"] }
+  index = Index.new([Source { length: 1000 }, clip], 50, pad_clips: true)
+  var rng = random.new(1)
+  window = index.draw(:around_kind("owl"), edit rng)
+  expect window.source == 1 and window.size == 30 and window.pad_before + window.pad_after == 20
+}
+
 test "a seed repeats its windows, and another seed gives others" {
   event = EventId { source: 0, event: 0 }
   sampling: Sampling = each(:by_start, :by_position, :around_event(event), :around_any_event)
