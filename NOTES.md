@@ -15,7 +15,7 @@
 9. A source that has a legal start but no background start is reported, and no other source is in that report.
 10. A mix picks each part with the chance weight ÷ total. If a part whose weight isn't 0 has nothing to draw, every draw and chance of the mix is refused.
 11. A caller who uses no kinds, background, mixes or padded clips gets the same windows for the same seed in every version.
-12. If clips are padded, a window around an event in a clip is the whole clip, and every split of its blanks is equally likely. The option affects only the windows around those events.
+12. If clips are padded, a window around an event in a clip that's all usable is the whole clip, and every split of its blanks is equally likely. The option gives those events windows, and changes nothing else.
 
 ## Other rules
 - Padding goes beside an unusable stretch, just as at a source's ends.

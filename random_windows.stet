@@ -202,8 +202,7 @@ pub fn Index.draw(self, sampling: Sampling, edit rng: Rng) -> Window fails Nothi
     result.pad_before + result.size + result.pad_after == @window_size
   }
 
-  // Except by position, a window has blanks only if the caller asked for clips, and it's all of
-  // one.
+  // Except by position, a window has blanks only if clips are padded and it holds a whole source.
   claim if succeeds
       and sampling is not :by_position
       and (result.pad_before != 0 or result.pad_after != 0) {
