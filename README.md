@@ -132,31 +132,53 @@ window = index.draw(:around_kind("owl"), edit rng)  // All 30 positions, and 20 
 Leave it off if whatever reads your excerpts can't take blanks. Background never has any, so a model could learn that blanks mean a call. Filling them with background sound, and not silence, avoids that.
 
 ## What's proved
-These hold for every input and every window size, whether or not clips are padded.
-- No window that's drawn, in any way or by a mix, crosses into another source or includes an unusable position. With its padding, it has the size that was asked for.
-- Every legal start has exactly one number, and a draw by start is one choice among those numbers.
-- Every usable position is in the same number of padded windows, and a padded draw is one choice among all of them. There's padding only where the usable positions run out.
-- Every legal window that holds an event, or lies inside it, has exactly one number among that event's, and no other window has one, unless the event is in a padded clip. A draw around the event is one choice among those numbers.
-- With `pad_clips`, an event in a clip that's all usable has exactly one number for each split of the blanks, and no legal start. Each of its windows is the whole clip. No other window around an event has blanks.
-- A draw around any event first makes one choice among the events. Each event that has a window is among those once, and each of the others is reported as unreachable.
-- A draw around a kind does the same among just that kind's events that have a window, each of which is there once.
-- No background window has padding, or a position of an event or its margin. Every background start has exactly one number, in order, and a background draw is one choice among those numbers.
-- A mix first makes one choice among as many numbers as its total weight, of which each part has as many as its own weight. It names that part, and draws just as that part's way would.
-- A mix is accepted exactly when its weights are as above. Its draws, and its chances of positions that exist, are refused exactly when a part whose weight isn't 0 has nothing to draw, and name the first such part.
-- Each choice is the next that your generator gives, and the draw leaves the generator just after its choices. A draw in one way is refused only if there's no such window, and any refusal leaves the generator as it was.
-- The chance by start, by position, of background or around a named event is exactly the share of those windows that cover the position, in lowest terms. The chance around any event, or a kind, is exactly the mean of that share over the events that it chooses among. A mix's is exactly the mean of its parts' chances, by weight.
-- The sources that are reported as short are exactly those with no legal start, each with the first of its longest usable stretches. Those without background are exactly the ones with a legal start and no background start, each with the first of its longest usable, unbarred runs.
-- Every kind is reported, with both of its counts right. All four reports are in the order of the input, with no repeats.
-- Valid input is accepted, with any margin from 0 up, whenever its total length, plus a window for each source and each unusable stretch, fits in an Int. An invalid source is refused, and the source that's named has the flaw that's named.
-- No index or sum in the package goes out of range. Indexing, drawing and the reports don't panic, and a chance can only panic at the check on division below. Running out of memory or stack isn't covered, though the only recursion halves a list.
+These hold for every input and every window size, whether or not clips are padded. The proofs count windows, so "equally likely" and "chance" take it that the `random` package's choices are even and independent. That isn't proved.
 
-**Where the proofs stop:** they take it that the `random` package's choices are even and independent, and they rely on the claims of `big`, `random` and std. They count windows, and say nothing of time or memory.
+**Windows**
+- No window crosses into another source or includes an unusable position, however it's drawn. With its blanks, it has the size that you asked for.
+- By start, every legal start is equally likely.
+- By position, every usable position is equally likely to be covered. There are blanks only where the usable positions run out.
+- Around an event, a window holds the whole event, or lies inside a longer one. Every legal start that does so is equally likely.
+- With `pad_clips`, a window around an event in a clip that's all usable is the whole clip, and every split of the blanks is equally likely. No other window around an event has blanks.
+- Around any event, every event that has a window is equally likely. Around a kind, the same goes for that kind's events, and no other is picked.
+- A background window has no blanks, and no position of an event or its margin. Every background start is equally likely.
+- A mix picks a part with the chance weight ÷ total, draws in that part's way, and says which part it was.
+- `nth_start` and `nth_background` give each of their starts exactly once, in order.
+- A draw takes the next random numbers from your generator, and uses none of them twice.
+
+**Chances**
+- The chance given for a position, in any way or by a mix, is exactly the chance that one such draw covers it.
+- It's in lowest terms by start, by position, of background and around a named event.
+
+**Reports**
+- `short_sources()` has exactly the sources with no legal start, each with its longest usable stretch.
+- `sources_without_background()` has exactly those with a legal start but no background start, each with its longest usable run outside the events and their margins.
+- `unreachable_events()` has exactly the events with no window.
+- `kinds()` has every kind, with both of its counts right.
+- All four are in the order of the input, with no repeats. Where stretches tie for longest, the first is given.
+
+**Refusals and panics**
+- Valid input is accepted unless it's astronomically large. It's enough that its total length, plus a window for each source and each unusable stretch, is at most 2^63 - 1.
+- An invalid source is refused, and the source that's named has the flaw that's named.
+- A mix is accepted exactly when no weight is negative, and the total is from 1 to 2^63 - 1.
+- A draw is refused exactly when there's no such window. For a mix, that's when a part whose weight isn't 0 has none, and the first such part is named. A refusal leaves your generator as it was.
+- A chance is refused exactly when the draw would be, or the position doesn't exist.
+- No index or sum in the package goes out of range. Indexing, drawing and the reports don't panic, and a chance can only panic at the check on division below.
+
+**Where the proofs stop:** they rely on the claims of `big`, `random` and std. They say nothing of time, or of running out of memory or stack, though the only recursion halves a list.
 
 **Checked at run time:**
 - The arguments of `nth_start`, `nth_padded`, `nth_background`, `Chance.of` and `Span`'s methods. One that's out of range panics.
 - The chance around any event, around a kind or of a mix is reduced by `big`'s greatest common divisor, which isn't proved. So every division by it is checked to leave no remainder, and would panic otherwise.
 
-**Only tested:** that real draws come up as often as their chances say, that those three chances are in lowest terms, that a seed gives the windows that it did in earlier versions, that two indexes with different margins agree on all but background, that two with and without `pad_clips` agree on all but the events in clips, `to_float`, `Span.at`, and the wording of some messages.
+**Only tested:**
+- Real draws come up as often as their chances say.
+- The chances around any event, around a kind and of a mix are in lowest terms.
+- A seed gives the windows that it did in earlier versions.
+- Changing the margin changes nothing but background, and `pad_clips` changes nothing but what involves the events in clips.
+- `to_float`, `Span.at`, how a chance is printed, and the wording of some messages.
+
+**The tests:**
 - tests/ compares the windows, reports, chances and mixes with a slow model that looks at every position, on generated sources with window sizes up to 9, with and without padded clips.
 - test/real_size.stet compares every numbered window and every position's chance with a second model, on one set of awkward sources and one of padded clips, at sizes 1,023 and 48,000. It then counts a million draws in each way, by position and by window, and a million of a mix, by position and by part. It also checks that draws spread evenly over a source of 3 × 2^61 positions.
 - test/large.stet runs the archive and the million clips above. It also checks that a chance isn't slowed by a million events that can't cover its position, even under a long event, and that a mix isn't slowed by having a thousand kinds, or by a million events of other kinds.
