@@ -1,6 +1,6 @@
 import random
 import random_windows {
-  Chance, EventId, Index, NoSuchPosition, NothingToDraw, Sampling, Source, Span,
+  Chance, EventId, Index, NoSuchPosition, NothingToDraw, Part, Sampling, Source, Span,
 }
 import ./model { Margin, Sketch, WindowSize }
 
@@ -33,6 +33,22 @@ test "a chance stays exact when it outgrows an Int" {
   expect "{chance.numerator}" == "14466636279520351160221518043104131447711"
   expect "{chance.denominator}" == "278881500918849908658135235741249214227200"
   expect chance.to_float() == 0.0518737751763962
+}
+
+test "events that have different numbers of windows add up, in each way that chooses among them" {
+  events = [Span.at(0), Span.at(1), Span.at(2), Span.at(5)]
+  index = Index.new([Source { length: 100, events, kinds: ["owl", "owl", "frog", "frog"] }], 10)
+  expect "{index.chance(:around_any_event, 0, 0)}" == "1/2"
+  expect "{index.chance(:around_kind("owl"), 0, 0)}" == "3/4"
+  expect "{index.chance(:around_kind("frog"), 0, 0)}" == "1/4"
+  expect "{index.chance(:around_any_event, 0, 15)}" == "0/1"
+
+  mix = index.mix([
+    Part { sampling: :around_kind("owl"), weight: 1 },
+    Part { sampling: :around_kind("frog"), weight: 3 },
+  ])
+
+  expect "{mix.chance(0, 0)}" == "3/8"
 }
 
 test "a position that doesn't exist is refused" {
