@@ -1,3 +1,4 @@
+import big { Nat }
 import random
 import random_windows {
   Chance, EventId, Index, NoSuchPosition, NothingToDraw, Part, Sampling, Source, Span,
@@ -94,4 +95,53 @@ test "real draws cover each position as often as its chance says" {
     // The standard deviation is at most 0.005.
     expect (seen - index.chance(sampling, 0, position).to_float()).abs() < 0.02
   }
+}
+
+type CrowdSize = Int where 1 <= it <= 400
+
+// Adds up each `(weight, chance)` over the product of all the denominators, and reduces just once.
+fn weighted_mean(weighted: [(Int, Chance)]) -> (Nat, Nat) {
+  var numerator = Nat.zero(), denominator = Nat.from_u64(1)
+  for (weight, chance) in weighted {
+    added = chance.numerator.mul(Nat.from_u64(u64(weight))).mul(denominator)
+    numerator = numerator.mul(chance.denominator).add(added)
+    denominator = denominator.mul(chance.denominator)
+  }
+
+  denominator = denominator.mul(Nat.from_u64(u64(weighted.sum(each => each.0))))
+  factor = numerator.gcd(denominator)
+  (quotient(numerator, factor), quotient(denominator, factor))
+}
+
+fn quotient(n: Nat, divisor: Nat) -> Nat { n.div_rem(divisor)?.quotient else panic("it's not 0") }
+
+// Each event's number of windows is a product of a few numbers from a pool, so that events far
+// apart in the sum share large factors and their powers. The fractions have thousands of digits.
+test "a crowded chance is the mean of its events' chances, in lowest terms" (
+  count: CrowdSize,
+  seed: u64,
+) {
+  var rng = random.new(seed)
+  pool = List.filled_by(rng.between(1, 2 * count), _ => rng.between(1, 1 << 19))
+  events = List.filled_by(count, _ => {
+    picks = List.filled_by(3, _ => pool[rng.below(pool.size)])
+    Span.at(picks[0] * picks[1] * picks[2] - 1)
+  })
+
+  kinds: List<Text?> = List.filled_by(count, k => some(model.kinds[k % model.kinds.size]))
+  index = Index.new([Source { length: 1 << 59, events, kinds }], 1 << 57)
+  position = if rng.below(2) == 0 { 0 } else { events[0].start }
+  ways = List.filled_by(count, event => Sampling.around_event(EventId { source: 0, event }))
+  any_event = index.chance(:around_any_event, 0, position)
+  expect (any_event.numerator, any_event.denominator)
+    == weighted_mean(ways.map(way => (1, index.chance(way, 0, position))))
+
+  parts = (
+    index.kinds().map(found => Sampling.around_kind(found.kind))
+      + [Sampling.around_any_event, :by_start]
+      + ways.first_items(20)
+  ).map(sampling => Part { sampling, weight: rng.between(1, 1 << 50) })
+  mixed = index.mix(parts).chance(0, position)
+  expect (mixed.numerator, mixed.denominator)
+    == weighted_mean(parts.map(part => (part.weight, index.chance(part.sampling, 0, position))))
 }
