@@ -1,6 +1,7 @@
 // An exact probability. Its parts are big numbers, since a sum over events can outgrow any Int.
 
 part mean
+part product
 
 import big { Integer, Nat }
 

@@ -1,3 +1,5 @@
+import random
+
 expect "{Chance.of(6, 8)}" == "3/4"
 expect "{Chance.of(0, 8)}" == "0/1"
 expect Chance.of(8, 8) == Chance.of(1, 1)
@@ -38,4 +40,35 @@ test "a mean is in lowest terms" (pairs: List<(Total, Total)>, zeros: u8) {
 test "to_float gives the nearest float" (pair: (Total, Total)) {
   share = share_from(pair)
   expect Chance.of(share.hits, share.total).to_float() == F64(share.hits) / F64(share.total)
+}
+
+type FactorCount = Int where 1 <= it <= 40
+
+// These have up to 20 limbs. They're made from a small pool, so they share factors and their
+// powers.
+fn random_factors(count: Int, pool: [Nat], edit rng: random.Rng) -> List<Nat> {
+  List.filled_by(count, _ => {
+    var factor = nat(1)
+    for _ in 0..rng.below(20) { factor = factor.mul(pool[rng.below(pool.size)]) }
+    factor
+  })
+}
+
+fn random_product(factors: [Nat], edit rng: random.Rng) -> Product {
+  if factors is [only] { return Product { nat: only } }
+  cut = rng.between(1, factors.size - 1)
+  random_product(factors[..cut], edit rng).times(random_product(factors[cut..], edit rng))
+}
+
+test "a product's greatest common divisor is the plain one, however it was multiplied" (
+  counts: (FactorCount, FactorCount),
+  seed: u64,
+) {
+  var rng = random.new(seed)
+  pool = List.filled_by(rng.between(1, 200), _ => nat(rng.between(1, 1 << rng.below(63))))
+  product = random_product(random_factors(counts.0, pool, edit rng), edit rng)
+  other = random_product(random_factors(counts.1, pool, edit rng), edit rng).nat
+  for n in [nat(0), nat(1), product.nat, other, other.add(nat(1)), other.mul(product.nat)] {
+    expect product.gcd(n) == n.gcd(product.nat)
+  }
 }
