@@ -4,22 +4,22 @@
 import random { Rng }
 import random_windows { Chance, EventId, Index, Part, Sampling, Source, Span }
 
-// Work that's nearly linear takes about a quarter of this time. One greatest common divisor of the
-// whole fraction takes about twice this time.
+// For this many events, work that's nearly linear takes about a quarter of the limit. One `Nat.gcd`
+// of the whole fraction takes about twice the limit.
 const event_count = 96_000
 const time_limit = 5s
 
 type Crowd = at_the_end | after_a_dropout | of_many_lengths | longer_than_a_window
 type Question = any_event | one_kind | every_kind | overlapping_ways | each_event
 
-// Returns a source, and a position that every event has a window over.
+// Returns a source, and a position that some of each event's windows cover.
 fn crowded_source(crowd: Crowd, size: Int, edit rng: Rng) -> (Source, Int) {
   length = 8 * size
   middle = 4 * size
   events = List.filled_by(event_count, _ => match crowd {
     :at_the_end => Span.at(length - 1 - rng.below(size))
     :after_a_dropout => Span.at(middle + rng.below(size))
-    :of_many_lengths => Span { start: middle - rng.below(size / 2), end: middle + size / 2 }
+    :of_many_lengths => Span { start: middle + 1, end: middle + 1 + rng.between(1, size - 1) }
     :longer_than_a_window => Span { start: middle - rng.below(size), end: middle + 2 * size }
   })
 
