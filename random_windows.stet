@@ -24,7 +24,7 @@ part sampling/mix_coverage
 part sampling/short_sources
 
 import random { Rng }
-import ./core/chance as chances { Denominator, Sum }
+import ./core/chance as chances { Denominator, Share, Term }
 import ./core/event_spans { EventSpan, EventSpans }
 import ./core/layout { Layout }
 import ./core/source as sources

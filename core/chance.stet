@@ -2,6 +2,7 @@
 
 part mean
 part product
+part sum
 
 import big { Integer, Nat }
 

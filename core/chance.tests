@@ -6,13 +6,21 @@ expect Chance.of(8, 8) == Chance.of(1, 1)
 expect Chance.of(1, 3).to_float() == 1.0 / 3.0
 expect Chance.of(0, 3).to_float() == 0.0
 
-expect mean([], 3) == Chance.of(0, 1)
+fn mean_of(shares: [Share], count: Int) -> Chance { mean(terms_of(shares, count, weight: 1), 1) }
 
-expect mean([Share { hits: 1, total: 4 }, Share { hits: 1, total: 6 }], 5) == Chance.of(1, 12)
+expect mean_of([], 3) == Chance.of(0, 1)
+
+expect mean_of([Share { hits: 1, total: 4 }, Share { hits: 1, total: 6 }], 5) == Chance.of(1, 12)
 
 test "a mean doesn't overflow" {
   certain = Share { hits: Int.max_value(), total: Int.max_value() }
-  expect mean([certain, certain, certain], 4) == Chance.of(3, 4)
+  expect mean_of([certain, certain, certain], 4) == Chance.of(3, 4)
+}
+
+test "a weighted term doesn't overflow" {
+  most = Int.max_value()
+  term = Term { weight: most, hits: i128(most) * most, total: most, count: most }
+  expect mean([term], most) == Chance.of(1, 1)
 }
 
 type Total = Int where 1 <= it <= 1 << 53
@@ -32,7 +40,7 @@ fn have_no_common_factor(take a: Nat, take b: Nat) -> Bool {
 }
 
 test "a mean is in lowest terms" (pairs: List<(Total, Total)>, zeros: u8) {
-  found = mean(pairs.map(share_from), pairs.size + zeros + 1)
+  found = mean_of(pairs.map(share_from), pairs.size + zeros + 1)
   expect have_no_common_factor(found.numerator, found.denominator)
 }
 

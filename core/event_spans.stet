@@ -1,6 +1,6 @@
 // The tickets of each event's windows, arranged so that those near a position are quick to find.
 
-import ./chance { Chance, Denominator, Share, mean }
+import ./chance { Denominator, Share, Term, add_up_to, terms_of }
 import ./source { EventId, Span }
 
 // An event, and the tickets of its windows.
@@ -32,11 +32,11 @@ pub fn EventSpans.of(take events: List<EventSpan>) -> EventSpans {
   EventSpans { given: proof_only(given), events, reach }
 }
 
-// Returns the chance of a ticket in `wanted`, if an event is chosen evenly, and then one of its
-// tickets.
-pub fn EventSpans.chance_of(self, wanted: Span) -> Chance {
-  proved require @given.size > 0
-  claim result.equals(@hits(wanted), @outcomes())
+// Returns terms that add up to `weight` times the chance of a ticket in `wanted`, if an event is
+// chosen evenly, and then one of its tickets.
+pub fn EventSpans.terms(self, wanted: Span, weight: Int) -> List<Term> {
+  proved require @given.size > 0 and weight >= 0
+  claim add_up_to(result, weight * @hits(wanted), @outcomes())
 
   shares = @shares_in(wanted)
   spec common = common_denominator(@given)
@@ -44,7 +44,7 @@ pub fn EventSpans.chance_of(self, wanted: Span) -> Chance {
 
   // Sorting the events didn't change their sum.
   proof permutation_sum(@events, @given, event => weight_in(event.span, wanted, common))
-  mean(shares, @events.size)
+  terms_of(shares, @events.size, weight)
 }
 
 // The mean, over all the spans, of the share of each that's in `wanted`, is `hits` in `outcomes`.

@@ -30,17 +30,34 @@ pub fn Index.chance(self, sampling: Sampling, source: Int, position: Int) -> Cha
 
   if not @has_position(source, position) { fail NoSuchPosition { source, position } }
   if @is_empty(sampling) { fail NothingToDraw { sampling } }
-  match sampling {
-    :by_start => Chance.of(@starts_covering(source, position).size(), @start_count())
-    :by_position => Chance.of(@padded_covering(source, position).size(), @padded_count())
+  match @coverage(sampling, source, position) {
+    :share(share) => Chance.of(share.hits, share.total)
+    :events(events, covering) => chances.mean(events.terms(covering, weight: 1), 1)
+  }
+}
+
+// What a chance is worked out from.
+type Coverage =
+  | share(Share)                   // This many of the windows cover the position.
+  | events(read EventSpans, Span)  // One of these events is chosen, and those windows cover it.
+
+fn Index.coverage(self, sampling: Sampling, source: Int, position: Int) -> Coverage {
+  proved require @has_position(source, position) and not @is_empty(sampling)
+
+  (hits, total) = match sampling {
+    :by_start => (@starts_covering(source, position).size(), @start_count())
+    :by_position => (@padded_covering(source, position).size(), @padded_count())
     :around_event(id) => {
       around = @windows_around(id)
-      Chance.of(around.overlap(@windows_covering(source, position)), around.size())
+      (around.overlap(@windows_covering(source, position)), around.size())
     }
-    :around_any_event => @targets.starts.chance_of(@windows_covering(source, position))
-    :around_kind(kind) => @kind_targets[kind].starts.chance_of(@windows_covering(source, position))
-    :background => Chance.of(@background_covering(source, position).size(), @background_count())
+    :around_any_event => return :events(@targets.starts, @windows_covering(source, position))
+    :around_kind(kind) =>
+      return :events(@kind_targets[kind].starts, @windows_covering(source, position))
+    :background => (@background_covering(source, position).size(), @background_count())
   }
+
+  :share(Share { hits, total })
 }
 
 // A chance is `hits` in `outcomes`. That's the share of the windows that cover the position, or the

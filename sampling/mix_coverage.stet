@@ -26,40 +26,30 @@ pub fn Mix.chance(self, source: Int, position: Int) -> Chance fails NoSuchPositi
   if not @index.has_position(source, position) { fail NoSuchPosition { source, position } }
   @refuse_empty_part()
 
+  // Reducing a long fraction is the slow step, so the terms of all the ways go into one sum.
   ways = @ways_to_ask(source, position)
-  var sum = Sum.zero()
+  var terms = List<Term>()
   for at, way in ways {
-    invariant sum.equals(asked.sum_over(@index, @parts, ways[..at]), common.value)
+    invariant common.suits_terms(terms)
+    invariant common.sum_of_terms(terms) == asked.sum_over(@index, @parts, ways[..at])
 
-    chance = @index.chance(way, source, position) catch _ {
-      panic("a way with some weight has a window")
-    }
-
-    spec before = sum
-    sum = sum.plus_times(chance, @weights[way])
+    terms.append(@index.terms(way, source, position, @weights[way]))
     proof next_way_adds_its_parts(asked, @index, @parts, ways, at)
-    proof chances.weighted_numerators_add(
-      before,
-      sum,
-      common,
-      asked.sum_over(@index, @parts, ways[..at]),
-      chance,
-      @weights[way],
-      @index.hits(way, source, position),
-      @index.outcomes(way),
-    )
   }
 
-  mean = sum.divided_by(@tickets.count())
   proof other_ways_add_nothing(asked, @index, @parts, ways)
-  proof chances.denominator_scales(
-    sum,
-    mean,
-    total_weight(@parts),
-    asked.sum_over(@index, @parts, ways),
-    common,
-  )
-  mean
+  chances.mean(terms, @tickets.count())
+}
+
+// Returns terms that add up to `weight` times one way's chance.
+fn Index.terms(self, way: Sampling, source: Int, position: Int, weight: Int) -> List<Term> {
+  proved require @has_position(source, position) and not @is_empty(way) and weight >= 0
+  claim chances.add_up_to(result, weight * @hits(way, source, position), @outcomes(way))
+
+  match @coverage(way, source, position) {
+    :share(share) => [Term { weight, hits: share.hits, total: share.total, count: 1 }]
+    :events(events, covering) => events.terms(covering, weight)
+  }
 }
 
 // Lists the mix's ways that may cover a position, each once. A mix of a thousand kinds has few of
