@@ -58,7 +58,24 @@ pub fn terms_of(shares: [Share], count: Int, weight: Int) -> List<Term> {
   }
 
   groups = hits_by_total(shares).entry_list()
-  groups.map(group => Term { weight, hits: group.value, total: group.key, count })
+  terms = groups.map(group => Term { weight, hits: group.value, total: group.key, count })
+  prove every common: Denominator {
+    if common.suits(shares) {
+      add_up_to(terms, weight * common.sum_of(shares), common.value * count)
+    }
+  } by {
+    prove every larger: Denominator {
+      if larger.value > 0 and larger.value % (common.value * count) == 0 {
+        larger.suits_terms(terms)
+          and larger.sum_of_terms(terms)
+            == larger.numerator_of(weight * common.sum_of(shares), common.value * count)
+      }
+    } by {
+      groups_add_up(groups, terms, count, weight, common, larger)
+    }
+  }
+
+  terms
 }
 
 // Most events have the same number of windows, so this leaves few sums of big numbers.
@@ -101,6 +118,66 @@ pub fn mean(take terms: List<Term>, count: Int) -> Chance {
   }
 
   // A mix may reach one event in several ways. Side by side, its terms share a denominator.
+  spec given = terms
   terms.sort_by(term => term.total)
-  Sum.of(terms).divided_by(count)
+  sum = Sum.of(terms)
+  spec whole = sum
+  chance = sum.divided_by(count)
+  prove every common: Denominator {
+    if common.suits_terms(given) {
+      chance.equals(common.sum_of_terms(given), common.value * count)
+    }
+  } by {
+    permutation_sum(
+      terms,
+      given,
+      term => common.numerator_of(term.weight * term.hits, term.total * term.count),
+    )
+    prove common.suits_terms(terms)
+    denominator_scales(whole, chance, count, common.sum_of_terms(given), common)
+  }
+
+  chance
+}
+
+// A term for each group gives their weighted mean.
+proof fn groups_add_up(
+  groups: [MapEntry<Int, i128>],
+  terms: [Term],
+  count: Int,
+  weight: Int,
+  common: Denominator,
+  larger: Denominator,
+) {
+  require count > 0 and common.value > 0 and terms.size == groups.size
+  require larger.value > 0 and larger.value % (common.value * count) == 0
+  require every at, term in terms {
+    term.weight == weight
+      and term.hits == groups[at].value
+      and term.total == groups[at].key
+      and term.count == count
+      and common.value % term.total == 0
+  }
+
+  spec scale = larger.value / (common.value * count)
+  claim larger.suits_terms(terms)
+  claim larger.sum_of_terms(terms) == weight * common.sum_of_groups(groups) * scale
+
+  if terms.last() is some(last) {
+    spec rest = terms.size - 1
+    groups_add_up(groups[..rest], terms[..rest], count, weight, common, larger)
+    quotients_multiply(larger.value, common.value, last.total, count)
+    prove larger.numerator_of(last.weight * last.hits, last.total * last.count)
+      == weight * common.numerator_of(groups[rest].value, groups[rest].key) * scale
+  }
+}
+
+proof fn quotients_multiply(larger: Int, common: Int, total: Int, count: Int) {
+  require larger > 0 and common > 0 and total > 0 and count > 0
+  require larger % (common * count) == 0 and common % total == 0
+
+  spec quotient = larger / (common * count) * (common / total)
+  claim larger % (total * count) == 0 and larger / (total * count) == quotient
+
+  division_is_unique(larger, total * count, quotient, 0)
 }

@@ -9,6 +9,14 @@ spec fn Sum.equals(self, hits: Int, total: Int) -> Bool {
   @denominator.nat.value() > 0 and @numerator.value() * total == hits * @denominator.nat.value()
 }
 
+spec fn Sum.is_sum_of(self, a: Sum, b: Sum) -> Bool {
+  spec below_a = a.denominator.nat.value()
+  spec below_b = b.denominator.nat.value()
+  below_a <= 0
+    or below_b <= 0
+    or @equals(a.numerator.value() * below_b + b.numerator.value() * below_a, below_a * below_b)
+}
+
 // This adds by halves. Adding one term at a time would go over the whole sum for each.
 fn Sum.of(terms: [Term]) -> Sum {
   decreases terms.size
@@ -22,11 +30,34 @@ fn Sum.of(terms: [Term]) -> Sum {
       numerator: Integer.from_i128(term.hits).magnitude.mul(nat(term.weight)),
       denominator: Product { nat: Integer.from_i128(i128(term.total) * term.count).magnitude },
     }
-    else => Sum.of(terms[..terms.size / 2]).plus(Sum.of(terms[terms.size / 2..]))
+    else => {
+      half = terms.size / 2
+      first = Sum.of(terms[..half])
+      second = Sum.of(terms[half..])
+      spec (a, b) = (first, second)
+      sum = first.plus(second)
+      prove every common: Denominator {
+        if common.suits_terms(terms) { sum.equals(common.sum_of_terms(terms), common.value) }
+      } by {
+        prove terms == terms[..half] + terms[half..]
+        numerators_add(
+          a,
+          b,
+          sum,
+          common.sum_of_terms(terms[..half]),
+          common.sum_of_terms(terms[half..]),
+          common.value,
+        )
+      }
+
+      sum
+    }
   }
 }
 
 fn Sum.plus(take self, take other: Sum) -> Sum {
+  claim result.is_sum_of(old self, old other)
+
   if @denominator.size() + other.denominator.size() > small_size {
     numerator = @numerator.mul(other.denominator.nat).add(other.numerator.mul(@denominator.nat))
     return Sum { numerator, denominator: @denominator.times(other.denominator) }
@@ -45,6 +76,9 @@ fn Sum.plus(take self, take other: Sum) -> Sum {
 // Returns the mean of `count` chances that have this sum, in lowest terms.
 fn Sum.divided_by(take self, count: Int) -> Chance {
   require count > 0
+  claim if (old self).denominator.nat.value() > 0 {
+    result.equals((old self).numerator.value(), (old self).denominator.nat.value() * count)
+  }
 
   denominator = Product { nat: nat(count) }.times(@denominator)
   factor = denominator.gcd(@numerator)
@@ -59,4 +93,34 @@ fn divide(n: Nat, divisor: Nat) -> Nat {
   division = n.div_rem(divisor) else panic("a divisor of a denominator isn't 0")
   if not division.remainder.is_zero() { panic("a common divisor leaves no remainder") }
   division.quotient
+}
+
+// Adding fractions by cross-multiplying adds their numerators over a common denominator.
+proof fn numerators_add(a: Sum, b: Sum, sum: Sum, hits_a: Int, hits_b: Int, common: Int) {
+  require a.equals(hits_a, common) and b.equals(hits_b, common) and sum.is_sum_of(a, b)
+  claim sum.equals(hits_a + hits_b, common)
+
+  spec below_a = a.denominator.nat.value()
+  spec below_b = b.denominator.nat.value()
+  fractions_chain(
+    sum.numerator.value(),
+    sum.denominator.nat.value(),
+    a.numerator.value() * below_b + b.numerator.value() * below_a,
+    below_a * below_b,
+    hits_a + hits_b,
+    common,
+  )
+}
+
+// Dividing a sum by `count` multiplies the common denominator by it.
+proof fn denominator_scales(sum: Sum, divided: Chance, count: Int, hits: Int, common: Denominator) {
+  require count > 0 and sum.equals(hits, common.value)
+  require divided.equals(sum.numerator.value(), sum.denominator.nat.value() * count)
+  claim divided.equals(hits, common.value * count)
+}
+
+// If a/b is c/d, and c/d is e/f, then a/b is e/f.
+proof fn fractions_chain(a: Int, b: Int, c: Int, d: Int, e: Int, f: Int) {
+  require d > 0 and a * d == c * b and c * f == e * d
+  claim a * f == e * b
 }
