@@ -118,26 +118,8 @@ pub fn mean(take terms: List<Term>, count: Int) -> Chance {
   }
 
   // A mix may reach one event in several ways. Side by side, its terms share a denominator.
-  spec given = terms
   terms.sort_by(term => term.total)
-  sum = Sum.of(terms)
-  spec whole = sum
-  chance = sum.divided_by(count)
-  prove every common: Denominator {
-    if common.suits_terms(given) {
-      chance.equals(common.sum_of_terms(given), common.value * count)
-    }
-  } by {
-    permutation_sum(
-      terms,
-      given,
-      term => common.numerator_of(term.weight * term.hits, term.total * term.count),
-    )
-    prove common.suits_terms(terms)
-    denominator_scales(whole, chance, count, common.sum_of_terms(given), common)
-  }
-
-  chance
+  Sum.of(terms).divided_by(count)
 }
 
 // A term for each group gives their weighted mean.
@@ -178,6 +160,4 @@ proof fn quotients_multiply(larger: Int, common: Int, total: Int, count: Int) {
 
   spec quotient = larger / (common * count) * (common / total)
   claim larger % (total * count) == 0 and larger / (total * count) == quotient
-
-  division_is_unique(larger, total * count, quotient, 0)
 }

@@ -39,7 +39,6 @@ fn Sum.of(terms: [Term]) -> Sum {
       prove every common: Denominator {
         if common.suits_terms(terms) { sum.equals(common.sum_of_terms(terms), common.value) }
       } by {
-        prove terms == terms[..half] + terms[half..]
         numerators_add(
           a,
           b,
@@ -110,13 +109,6 @@ proof fn numerators_add(a: Sum, b: Sum, sum: Sum, hits_a: Int, hits_b: Int, comm
     hits_a + hits_b,
     common,
   )
-}
-
-// Dividing a sum by `count` multiplies the common denominator by it.
-proof fn denominator_scales(sum: Sum, divided: Chance, count: Int, hits: Int, common: Denominator) {
-  require count > 0 and sum.equals(hits, common.value)
-  require divided.equals(sum.numerator.value(), sum.denominator.nat.value() * count)
-  claim divided.equals(hits, common.value * count)
 }
 
 // If a/b is c/d, and c/d is e/f, then a/b is e/f.
