@@ -1,6 +1,7 @@
 // The limit on padded windows, and what its refusal tells the caller.
 
 import random_windows { Index, Source, Span }
+import ./model { Margin, Sketch }
 
 const second = 1_000_000_000
 const day = 86_400 * second
@@ -40,4 +41,34 @@ test "110,000 scraps are too many for windows of a day, until they're marked unu
   index = Index.new(sources, day)
   expect index.start_count() == 31_449_600_000_000_001
   expect index.short_sources().map(short => short.source) == [1]
+}
+
+// Counts as the refusal says to, from each position.
+fn padded_windows(source: Source, size: Int) -> Int {
+  usable = List.filled_by(source.length, at => at).filter(at => model.is_usable(source, at))
+  usable.size + usable.count(at => not model.is_usable(source, at - 1)) * (size - 1)
+}
+
+type Halvings = Int where 0 <= it <= 62
+
+// One long source fills the index right up to the limit. The largest windows leave it no legal
+// start, and with the smallest, nearly every padded window is one.
+test "the refusal comes just where its message says, and never with another explanation" (
+  sketches: List<Sketch>,
+  halvings: Halvings,
+  margin: Margin,
+  pad_clips: Bool,
+) {
+  scraps = model.sources_from(sketches.first_items(3)) + [Source { length: 1 }]
+  stretches = scraps.sum(source => padded_windows(source, 2) - padded_windows(source, 1))
+  size = max(((Int.max_value() - 100) / (stretches + 1)) >> halvings, 1)
+  room = Int.max_value() - scraps.sum(source => padded_windows(source, size))
+  length = room - (size - 1)
+
+  full = Index.new(scraps + [Source { length }], size, margin, pad_clips)
+  expect full.padded_count() == Int.max_value()
+
+  over = scraps + [Source { length: length + 1 }]
+  expect Index.new(over, size, margin, pad_clips) fails :too_many_windows
+  expect refusal(over, size) == too_many
 }
