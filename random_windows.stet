@@ -66,7 +66,7 @@ pub type InvalidInput =
   | bad_window_size(Int)
   | bad_margin(Int)
   | bad_source(Int, Flaw)
-  | too_many_windows
+  | too_many_windows  // There are more padded windows than an Int can count.
 
 InvalidInput is Shown {
   fn text(self) -> Text {
@@ -74,7 +74,12 @@ InvalidInput is Shown {
       :bad_window_size(size) => "the window size is {size}, but has to be at least 1"
       :bad_margin(margin) => "the margin is {margin}, but can't be negative"
       :bad_source(source, flaw) => "source {source} is invalid: {flaw}"
-      :too_many_windows => "there are more than {Int.max_value()} windows to choose from"
+      :too_many_windows =>
+        "there are more than {Int.max_value()} padded windows, which is too many. "
+          + "They're counted even if they're never drawn. Every usable stretch, however short, "
+          + "has its length plus the window size, less 1, of them. To bring the number down, "
+          + "use a coarser unit, mark short stretches unusable, or split the sources among "
+          + "several indexes"
     }
   }
 }
@@ -147,7 +152,7 @@ pub fn Index.new(
     (old sources).get(number) is some(source) and source.has_flaw(flaw)
   }
 
-  // Only an astronomical archive has too many windows. Each position has one, and padding adds
+  // Only this large an archive has too many windows. Each position has one, and padding adds
   // more for each stretch, of which a source has at most one more than its unusable spans.
   claim if fails :too_many_windows {
     (old sources).sum(source => source.length)
@@ -166,6 +171,7 @@ pub fn Index.new(
     if source.flaw() is some(flaw) { fail :bad_source(number, flaw) }
   }
 
+  // Every legal start is a padded window too, so either way there are too many of those.
   layout = Layout.new(sources)
   starts = Tickets.of(layout.stretches, 1 - window_size) else fail :too_many_windows
   padded = Tickets.of(layout.stretches, window_size - 1) else fail :too_many_windows
