@@ -59,9 +59,33 @@ Padded draws include every usable stretch, however short, so scraps can crowd ou
 | `starts_around(id)` | The numbers of the legal starts around an event. A clip has none, even if it's padded. |
 | `source.flaw()`, `source.usable_stretches()` | What's wrong with one source, and its runs of usable positions. The second fails if it has a flaw. |
 
-`Index.new` refuses a window size below 1, a negative margin or length, an empty event, a span that's backward or reaches outside its source, a source that lists kinds but not one for each event, and more than 2^63 - 1 padded windows.
+`Index.new` refuses a window size below 1, a negative margin or length, an empty event, a span that's backward or reaches outside its source, a source that lists kinds but not one for each event, and [more than 2^63 - 1 padded windows](#the-size-limit).
 
-Time and memory depend on the number of spans, and not on the lengths. With 100,000 recordings, 2 million unusable stretches and a million events of a thousand kinds, indexing took 0.6 s, and a draw or a chance 1 to 3 µs. That run peaked at 550 MB. A million padded clips took no longer. A chance around any event or a kind also has to add up the events whose windows can cover that position. If they have different numbers of windows, the exact fraction grows, and the time goes with the square of how many do: 0.3 s for 48,000, and 4 s for 192,000.
+An event that's listed twice counts twice, so it's drawn twice as often. **If you merge labels from several people or tools, remove the repeats first.**
+
+## The size limit
+An index holds at most 2^63 - 1 padded windows, which is about 9.2 × 10^18. They're counted even if you never draw with padding. Every usable stretch, however short, has its length plus the window size, less 1, of them. So **all your usable data, plus a window for each usable stretch, has to fit.** In nanoseconds that's 292 years, and there are two ways to reach it:
+- **Many long sources.** With windows of a second, a year from each of 292 sensors is accepted, and 293 are refused.
+- **Many dropouts, with long windows.** With windows of a day, each scrap between two dropouts counts as a day, so 107,000 of them are too many. A clean year is refused if a second source has 110,000 dropouts a second apart, though it has just 0.3% of the limit in legal starts.
+
+`Index.new` then fails with `:too_many_windows`. To bring the number down, use a coarser unit, mark short stretches unusable, or split the sources among several indexes. In microseconds, the limit is 292,000 years.
+
+## Speed
+Indexing, draws and most chances depend on the number of spans, and not on the lengths. With 100,000 recordings, 2 million unusable stretches and a million events of a thousand kinds, indexing took 0.6 s, and a draw or a chance 1 to 3 µs. That run peaked at 550 MB. A million padded clips took no longer.
+
+A chance around any event, around a kind or of a mix also has to add up the events whose windows can cover that position. That's quick if they have the same number of windows: 4 ms for 192,000. But their numbers differ if they have different lengths, or are within a window of an edge or a dropout, and each different number makes the exact fraction longer. **The time depends on how many different numbers there are, and on how many digits they have,** so a finer unit is slower. It grows a little faster than the fraction's length.
+
+These are for the first position of a day's log, with windows of an hour, and events spread evenly over its first hour:
+
+| Events | Unit | Digits in the denominator | One chance |
+|-:|-|-:|-:|
+| 1,000 | nanoseconds | 11,000 | 2 ms |
+| 48,000 | nanoseconds | 420,000 | 0.6 s |
+| 192,000 | 48 kHz samples | 750,000 | 2 s |
+| 192,000 | nanoseconds | 1,600,000 | 3 s |
+| 1,000,000 | nanoseconds | 7,500,000 | 30 s |
+
+A kind or a mix that has the same events takes about as long, however many parts it has: 3 to 4 s for the 192,000 in nanoseconds. Printing that fraction takes up to 1 s more, and `to_float()` under 1 ms.
 
 ## A balanced training set
 This draws a quarter owls, a quarter frogs and half background, however common each call is.
@@ -158,27 +182,29 @@ These hold for every input and every window size, whether or not clips are padde
 - All four are in the order of the input, with no repeats. Where stretches tie for longest, the first is given.
 
 **Refusals and panics**
-- Valid input is accepted unless it's astronomically large. It's enough that its total length, plus a window for each source and each unusable stretch, is at most 2^63 - 1.
+- Valid input is accepted if its total length, plus a window for each source and each unusable stretch, is at most 2^63 - 1.
 - An invalid source is refused, and the source that's named has the flaw that's named.
 - A mix is accepted exactly when no weight is negative, and the total is from 1 to 2^63 - 1.
 - A draw is refused exactly when there's no such window. For a mix, that's when a part whose weight isn't 0 has none, and the first such part is named. A refusal leaves your generator as it was.
 - A chance is refused exactly when the draw would be, or the position doesn't exist.
 - No index or sum in the package goes out of range. Indexing, drawing and the reports don't panic, and a chance can only panic at the check on division below.
 
-**Where the proofs stop:** they rely on the claims of `big`, `random` and std. They say nothing of time, or of running out of memory or stack, though the only recursion halves a list.
+**Where the proofs stop:** they rely on the claims of `big`, `random` and std. They say nothing of time, or of running out of memory or stack, though each recursion halves its work, and so is never deep.
 
 **Checked at run time:**
 - The arguments of `nth_start`, `nth_padded`, `nth_background`, `Chance.of` and `Span`'s methods. One that's out of range panics.
-- The chance around any event, around a kind or of a mix is reduced by `big`'s greatest common divisor, which isn't proved. So every division by it is checked to leave no remainder, and would panic otherwise.
+- The chance around any event, around a kind or of a mix is reduced by greatest common divisors, and finding those isn't proved. So every division by one is checked to leave no remainder, and would panic otherwise.
 
 **Only tested:**
 - Real draws come up as often as their chances say.
 - The chances around any event, around a kind and of a mix are in lowest terms.
+- Input is refused as too large only when its padded windows are over [the limit](#the-size-limit), as the refusal says.
 - A seed gives the windows that it did in earlier versions.
 - Changing the margin changes nothing but background, and `pad_clips` changes nothing but what involves the events in clips.
 - `to_float`, `Span.at`, how a chance is printed, and the wording of some messages.
 
 **The tests:**
-- tests/ compares the windows, reports, chances and mixes with a slow model that looks at every position, on generated sources with window sizes up to 9, with and without padded clips.
+- tests/ compares the windows, reports, chances and mixes with a slow model that looks at every position, on generated sources with window sizes up to 9, with and without padded clips. It also compares crowded chances of thousands of digits with a plain sum, and fills generated archives right up to the size limit.
 - test/real_size.stet compares every numbered window and every position's chance with a second model, on one set of awkward sources and one of padded clips, at sizes 1,023 and 48,000. It then counts a million draws in each way, by position and by window, and a million of a mix, by position and by part. It also checks that draws spread evenly over a source of 3 × 2^61 positions.
 - test/large.stet runs the archive and the million clips above. It also checks that a chance isn't slowed by a million events that can't cover its position, even under a long event, and that a mix isn't slowed by having a thousand kinds, or by a million events of other kinds.
+- test/busy_log.stet asks for chances under the 192,000 events above, around any event, around a kind and of three mixes, and allows each 10 s. test/crowds.stet does the same for 20 drawn logs of 96,000 events, and allows each 5 s.
