@@ -75,7 +75,7 @@ Indexing, draws and most chances depend on the number of spans, and not on the l
 
 A chance around any event, around a kind or of a mix also has to add up the events whose windows can cover that position. That's quick if they have the same number of windows: 4 ms for 192,000. But their numbers differ if they have different lengths, or are within a window of an edge or a dropout, and each different number makes the exact fraction longer. **The time depends on how many different numbers there are, and on how many digits they have,** so a finer unit is slower. It grows a little faster than the fraction's length.
 
-These are for the first position of a day's log, with windows of an hour, and events spread evenly over its first hour:
+These times are for an optimized build, as `stet build` makes. A test or a `--dev` build takes four or five times as long. They're for the first position of a day's log, with windows of an hour, and events spread evenly over its first hour:
 
 | Events | Unit | Digits in the denominator | One chance |
 |-:|-|-:|-:|
@@ -207,4 +207,4 @@ These hold for every input and every window size, whether or not clips are padde
 - tests/ compares the windows, reports, chances and mixes with a slow model that looks at every position, on generated sources with window sizes up to 9, with and without padded clips. It also compares crowded chances of thousands of digits with a plain sum, and fills generated archives right up to the size limit.
 - test/real_size.stet compares every numbered window and every position's chance with a second model, on one set of awkward sources and one of padded clips, at sizes 1,023 and 48,000. It then counts a million draws in each way, by position and by window, and a million of a mix, by position and by part. It also checks that draws spread evenly over a source of 3 × 2^61 positions.
 - test/large.stet runs the archive and the million clips above. It also checks that a chance isn't slowed by a million events that can't cover its position, even under a long event, and that a mix isn't slowed by having a thousand kinds, or by a million events of other kinds.
-- test/busy_log.stet asks for chances under the 192,000 events above, around any event, around a kind and of three mixes, and allows each 10 s. test/crowds.stet does the same for 20 drawn logs of 96,000 events, and allows each 5 s.
+- test/busy_log.sh asks for chances under the 192,000 events above, around any event, around a kind and of three mixes, and allows each 10 s. test/crowds.sh times 20 drawn logs of 96,000 events, and allows each 5 s. Their programs are in timed/.
