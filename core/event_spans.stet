@@ -1,6 +1,6 @@
 // The tickets of each event's windows, arranged so that those near a position are quick to find.
 
-import ./chance { Denominator, Share, Term, add_up_to, terms_of }
+import ./chance { Chance, Denominator, Share, Term, add_up_to, mean, terms_of }
 import ./source { EventId, Span }
 
 // An event, and the tickets of its windows.
@@ -32,8 +32,21 @@ pub fn EventSpans.of(take events: List<EventSpan>) -> EventSpans {
   EventSpans { given: proof_only(given), events, reach }
 }
 
-// Returns terms that add up to `weight` times the chance of a ticket in `wanted`, if an event is
-// chosen evenly, and then one of its tickets.
+// Returns the chance of a ticket in `wanted`, if an event is chosen evenly, and then one of its
+// tickets.
+pub fn EventSpans.chance_of(self, wanted: Span) -> Chance {
+  proved require @given.size > 0
+  claim result.equals(@hits(wanted), @outcomes())
+
+  terms = @terms(wanted, weight: 1)
+
+  // Over the outcomes as their common denominator, the terms add up to the hits.
+  spec common = Denominator { value: @outcomes() }
+  prove common.suits_terms(terms) and common.sum_of_terms(terms) == @hits(wanted)
+  mean(terms, 1)
+}
+
+// Returns terms that add up to `weight` times that chance.
 pub fn EventSpans.terms(self, wanted: Span, weight: Int) -> List<Term> {
   proved require @given.size > 0 and weight >= 0
   claim add_up_to(result, weight * @hits(wanted), @outcomes())

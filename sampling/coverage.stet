@@ -32,7 +32,7 @@ pub fn Index.chance(self, sampling: Sampling, source: Int, position: Int) -> Cha
   if @is_empty(sampling) { fail NothingToDraw { sampling } }
   match @coverage(sampling, source, position) {
     :share(share) => Chance.of(share.hits, share.total)
-    :events(events, covering) => chances.mean(events.terms(covering, weight: 1), 1)
+    :events(events, covering) => events.chance_of(covering)
   }
 }
 
