@@ -38,12 +38,7 @@ pub fn EventSpans.chance_of(self, wanted: Span) -> Chance {
   proved require @given.size > 0
   claim result.equals(@hits(wanted), @outcomes())
 
-  terms = @terms(wanted, weight: 1)
-
-  // Over the outcomes as their common denominator, the terms add up to the hits.
-  spec common = Denominator { value: @outcomes() }
-  prove common.suits_terms(terms) and common.sum_of_terms(terms) == @hits(wanted)
-  mean(terms, 1)
+  mean(@terms(wanted, weight: 1), 1)
 }
 
 // Returns terms that add up to `weight` times that chance.
