@@ -32,6 +32,14 @@ test "a kind's chance is the mean of its own events' chances" {
   expect index.chance(:around_kind("owl"), 0, 20) == Chance.of(0, 1)
 }
 
+test "an owl that's listed twice counts twice" {
+  events = [Span.at(500), Span.at(500), Span.at(800)]
+  index = Index.new([Source { length: 1000, events, kinds: ["owl", "owl", "owl"] }], 10)
+  expect index.kinds() == [KindCount { kind: "owl", events: 3, with_window: 3 }]
+  expect [500, 800, 491].map(position => "{index.chance(:around_kind("owl"), 0, position)}")
+    == ["2/3", "1/3", "1/15"]
+}
+
 // Source 1's event has no kind, so it isn't of the kind "".
 test "a kind that has no window, or isn't spelt exactly, is refused" {
   index = survey.index()

@@ -172,6 +172,36 @@ test "a clip with an unusable position isn't padded, even if the event doesn't t
   expect index.draw(:around_event(id(0, 0)), edit rng) fails NothingToDraw { .. }
 }
 
+test "owls in clean clips are drawn beside one in a long source, and one in a damaged clip isn't" {
+  sources = [
+    Source { length: 3, events: [span(0, 1)], kinds: ["owl"] },
+    Source { length: 20, events: [span(10, 11)], kinds: ["owl"] },
+    Source { length: 4, unusable: [Span.at(3)], events: [span(0, 1)], kinds: ["owl"] },
+    Source { length: 5, events: [span(1, 3)], kinds: ["owl"] },
+  ]
+
+  index = Index.new(sources, 8, pad_clips: true)
+  expect index.unreachable_events() == [id(2, 0)]
+
+  var rng = random.new(7)
+  drawn = List.filled_by(8, _ => index.draw(:around_kind("owl"), edit rng))
+  expect drawn.map(one => (one.source, one.offset, one.size, one.pad_before, one.pad_after)) == [
+    (3, 0, 5, 1, 2),
+    (3, 0, 5, 3, 0),
+    (3, 0, 5, 3, 0),
+    (0, 0, 3, 0, 5),
+    (1, 4, 8, 0, 0),
+    (1, 8, 8, 0, 0),
+    (3, 0, 5, 3, 0),
+    (1, 7, 8, 0, 0),
+  ]
+
+  chances = [(0, 2), (1, 3), (2, 0), (3, 4)].map(
+    ((source, position)) => "{index.chance(:around_kind("owl"), source, position)}"
+  )
+  expect chances == ["1/3", "1/24", "0/1", "1/3"]
+}
+
 test "an empty unusable stretch doesn't stop a clip from being padded" {
   clip = Source { length: 3, unusable: [span(1, 1)], events: [Span.at(0)] }
   expect Index.new([clip], 4, pad_clips: true).unreachable_events() == []

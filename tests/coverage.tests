@@ -52,6 +52,21 @@ test "events that have different numbers of windows add up, in each way that cho
   expect "{mix.chance(0, 0)}" == "3/8"
 }
 
+test "a position that every window covers is certain, under 2,000 events of different lengths" {
+  size = 1_000_000_000_000
+  start = 4 * size
+  events = List.filled_by(2000, k => Span { start, end: start + (k + 1) * 1_000_003 })
+  index = Index.new([Source { length: 8 * size, events }], size)
+  expect "{index.chance(:around_any_event, 0, start)}" == "1/1"
+
+  mix = index.mix([
+    Part { sampling: :around_any_event, weight: 1 },
+    Part { sampling: :background, weight: 2 },
+  ])
+
+  expect "{mix.chance(0, start)}" == "1/3"
+}
+
 test "a position that doesn't exist is refused" {
   (source, position) = each((0, -1), (0, 8), (1, 0), (-1, 0), (0, Int.max_value()))
   expect example().chance(:by_start, source, position) fails NoSuchPosition { .. }
