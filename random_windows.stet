@@ -12,6 +12,7 @@ pub module
 // The claims are about calls that return, so this shows that no size or position can overflow.
 must only panic explicitly
 
+part sampling/catalog
 part sampling/by_start
 part sampling/by_position
 part sampling/around_events
@@ -103,22 +104,21 @@ pub type Index {
   pub readonly window_size: Int,
   pub readonly margin: Int,
   pub readonly pad_clips: Bool,
-  layout: Layout,
-  starts: Tickets,
-  padded: Tickets,
+  catalog: Catalog,
   targets: Targets,                  // These are the events that have a window around them.
   kind_targets: Map<Text, Targets>,  // A kind is only here if some of them are of that kind.
   background: Layout,
   background_starts: Tickets,
 }
   claim @window_size >= 1 and @margin >= 0
-  claim @starts.are_for(@layout.stretches, 1 - @window_size)
-  claim @padded.are_for(@layout.stretches, @window_size - 1)
-  claim every id: EventId { @targets.ids.has(id) == (@windows_around(id).size() > 0) }
+  claim @catalog.window_size == @window_size and @catalog.pad_clips == @pad_clips
+  claim every id: EventId {
+    @targets.ids.has(id) == (@catalog.windows_around(id).size() > 0)
+  }
   claim are_in_order(@targets.ids)
-  claim every event in @targets.starts.given { event.span == @windows_around(event.id) }
-  claim are_split_by_kind(@layout.sources, @targets.starts.given, @kind_targets)
-  claim @background.is_background_of(@layout, @margin)
+  claim every event in @targets.windows.given { event.span == @catalog.windows_around(event.id) }
+  claim are_split_by_kind(@sources(), @targets.windows.given, @kind_targets)
+  claim @background.is_background_of(@catalog.layout, @margin)
   claim @background_starts.are_for(@background.stretches, 1 - @window_size)
 
 // Background keeps `margin` positions away from each event, on both sides. With `pad_clips`, an
@@ -138,9 +138,6 @@ pub fn Index.new(
       and result.margin == margin
       and result.pad_clips == pad_clips
   }
-
-  // The other claims are about the layout's sources, so this ties them to the caller's.
-  claim if succeeds { result.layout.sources == old sources }
 
   claim (fails :bad_window_size(_)) == (window_size < 1)
   claim (fails :bad_margin(_)) == (window_size >= 1 and margin < 0)
@@ -171,25 +168,19 @@ pub fn Index.new(
     if source.flaw() is some(flaw) { fail :bad_source(number, flaw) }
   }
 
-  // Every legal start is a padded window too, so either way there are too many of those.
-  layout = Layout.new(sources)
-  starts = Tickets.of(layout.stretches, 1 - window_size) else fail :too_many_windows
-  padded = Tickets.of(layout.stretches, window_size - 1) else fail :too_many_windows
-
-  reachable = reachable_events(layout, starts, padded, window_size, pad_clips)
-  kind_targets = targets_by_kind(layout.sources, reachable)
+  catalog = Catalog.new(sources, window_size, pad_clips) else fail :too_many_windows
+  reachable = catalog.reachable_events()
+  kind_targets = targets_by_kind(catalog.layout.sources, reachable)
   targets = Targets.of(reachable)
 
   // Every background start is a legal start, so no margin can make too many of them.
-  background = layout.background(margin)
+  background = catalog.layout.background(margin)
   background_starts = Tickets.of(background.stretches, 1 - window_size) else fail :too_many_windows
   Index {
     window_size,
     margin,
     pad_clips,
-    layout,
-    starts,
-    padded,
+    catalog,
     targets,
     kind_targets,
     background,
@@ -198,7 +189,7 @@ pub fn Index.new(
 }
 
 // The sources, as they were given.
-pub fn Index.sources(self) -> [Source] { @layout.sources }
+pub fn Index.sources(self) -> [Source] { @catalog.layout.sources }
 
 // Draws one window. Draws are independent, so a window may come up again.
 pub fn Index.draw(self, sampling: Sampling, edit rng: Rng) -> Window fails NothingToDraw {
@@ -217,7 +208,7 @@ pub fn Index.draw(self, sampling: Sampling, edit rng: Rng) -> Window fails Nothi
       and result.pad_before >= 0
       and result.pad_after >= 0
       and result.offset == 0
-      and result.size == @layout.sources[result.source].length
+      and result.size == @sources()[result.source].length
   }
 
   claim if succeeds and sampling is :around_kind(kind) {
@@ -226,7 +217,7 @@ pub fn Index.draw(self, sampling: Sampling, edit rng: Rng) -> Window fails Nothi
 
   // A whole margin lies between a background window and each event of its source.
   claim if succeeds and sampling is :background {
-    every event in @layout.sources[result.source].events {
+    every event in @sources()[result.source].events {
       result.offset - event.end >= @margin or event.start - (result.offset + result.size) >= @margin
     }
   }
@@ -241,7 +232,8 @@ pub fn Index.draw(self, sampling: Sampling, edit rng: Rng) -> Window fails Nothi
         match sampling {
           :by_start => count == @start_count() and result == @nth_start(n)
           :by_position => count == @padded_count() and result == @nth_padded(n)
-          :around_event(id) => count == @windows_around(id).size() and result == @nth_around(id, n)
+          :around_event(id) =>
+            count == @catalog.windows_around(id).size() and result == @nth_around(id, n)
           :background => count == @background_count() and result == @nth_background(n)
           :around_any_event | :around_kind(_) => false
         }
@@ -255,7 +247,7 @@ pub fn Index.draw(self, sampling: Sampling, edit rng: Rng) -> Window fails Nothi
       and any Rng.below(_, events) returned chosen {
         events == ids.size
           and last Rng.below(_, count) returned n
-          and count == @windows_around(ids[chosen]).size()
+          and count == @catalog.windows_around(ids[chosen]).size()
           and result == @nth_around(ids[chosen], n)
       }
   }
@@ -284,14 +276,12 @@ pub fn Index.draw(self, sampling: Sampling, edit rng: Rng) -> Window fails Nothi
 pub fn Index.is_empty(self, sampling: Sampling) -> Bool {
   // `draw` and `chance` refuse by this, so it mustn't be true while there's a window.
   claim result == not match sampling {
-    :by_start => any source in 0..@layout.sources.size { @has_room(source) }
-    :by_position => any source in 0..@layout.sources.size { @has_run(source, 1) }
+    :by_start => any source in 0..@sources().size { @has_room(source) }
+    :by_position => any source in 0..@sources().size { @has_run(source, 1) }
     :around_event(id) => @has_window_around(id)
     :around_any_event => any id: EventId { @has_window_around(id) }
     :around_kind(kind) => any id: EventId { @has_window_around(id) and @is_of_kind(id, kind) }
-    :background => any source in 0..@layout.sources.size {
-      @has_background_run(source, @window_size)
-    }
+    :background => any source in 0..@sources().size { @has_background_run(source, @window_size) }
   }
 
   proof starts_exist(self)
@@ -300,14 +290,16 @@ pub fn Index.is_empty(self, sampling: Sampling) -> Bool {
     proof kind_targets_are_right(self, kind)
   }
 
-  prove every id: EventId { (@windows_around(id).size() > 0) == @has_window_around(id) } by {
+  prove every id: EventId {
+    (@catalog.windows_around(id).size() > 0) == @has_window_around(id)
+  } by {
     windows_around_exist(self, id)
   }
 
   match sampling {
     :by_start => @start_count() == 0
     :by_position => @padded_count() == 0
-    :around_event(id) => @windows_around(id).size() == 0
+    :around_event(id) => @catalog.windows_around(id).size() == 0
     :around_any_event => @targets.ids.is_empty()
     :around_kind(kind) => not @kind_targets.has(kind)
     :background => @background_count() == 0
@@ -316,7 +308,7 @@ pub fn Index.is_empty(self, sampling: Sampling) -> Bool {
 
 // Whether `size` positions from `offset` on are all inside one source, and all usable.
 pub spec fn Index.is_clear(self, source: Int, offset: Int, size: Int) -> Bool {
-  0 <= source < @layout.sources.size and @layout.sources[source].is_clear(offset, offset + size)
+  0 <= source < @sources().size and @sources()[source].is_clear(offset, offset + size)
 }
 
 // Whether this is the window that the generator `before` chooses, and `after` is how that leaves
@@ -339,7 +331,7 @@ spec fn Index.is_drawn_from(
       window == @nth_padded(n) and identical(after, rest)
     }
     :around_event(id) => {
-      (n, rest) = choice(before, @windows_around(id).size())
+      (n, rest) = choice(before, @catalog.windows_around(id).size())
       window == @nth_around(id, n) and identical(after, rest)
     }
     :background => {
@@ -349,7 +341,7 @@ spec fn Index.is_drawn_from(
     :around_any_event | :around_kind(_) => {
       ids = @events_to_choose(sampling)
       (chosen, between) = choice(before, ids.size)
-      (n, rest) = choice(between, @windows_around(ids[chosen]).size())
+      (n, rest) = choice(between, @catalog.windows_around(ids[chosen]).size())
       window == @nth_around(ids[chosen], n) and identical(after, rest)
     }
   }

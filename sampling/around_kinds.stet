@@ -13,7 +13,7 @@ KindCount is Shown {
 
 // Lists each kind once, in order of first appearance.
 pub fn Index.kinds(self) -> List<KindCount> {
-  spec ids = event_ids(@layout.sources)
+  spec ids = event_ids(@sources())
   claim never panics
   claim every kind: Text {
     (any count in result { count.kind == kind }) == any id in ids { @is_of_kind(id, kind) }
@@ -27,13 +27,12 @@ pub fn Index.kinds(self) -> List<KindCount> {
   // Each kind has an event that comes before all those of the later kinds.
   claim every j in 0..result.size {
     every i in 0..j {
-      first_place(@layout.sources, ids, result[i].kind)
-        < first_place(@layout.sources, ids, result[j].kind)
+      first_place(@sources(), ids, result[i].kind) < first_place(@sources(), ids, result[j].kind)
     }
   }
 
   prove ids.map(id => id) == ids
-  group_by_kind(@layout.sources, event_ids(@layout.sources), id => id)
+  group_by_kind(@sources(), event_ids(@sources()), id => id)
     .map((kind, group) => KindCount { kind, events: group.size, with_window: @target_count(kind) })
 }
 
@@ -93,7 +92,7 @@ fn kind_of(sources: [Source], id: EventId) -> read Text? {
 }
 
 pub spec fn Index.is_of_kind(self, id: EventId, kind: Text) -> Bool {
-  has_kind(@layout.sources, id, kind)
+  has_kind(@sources(), id, kind)
 }
 
 spec fn has_kind(sources: [Source], id: EventId, kind: Text) -> Bool {
@@ -116,7 +115,7 @@ spec fn are_split_by_kind(
     by_kind.has(kind) == any event in events { has_kind(sources, event.id, kind) }
   })
     and every kind, targets in by_kind {
-      targets.starts.given == events.filter(event => has_kind(sources, event.id, kind))
+      targets.windows.given == events.filter(event => has_kind(sources, event.id, kind))
     }
 }
 
@@ -124,24 +123,24 @@ spec fn are_split_by_kind(
 pub proof fn kind_targets_are_right(index: Index, kind: Text) {
   spec ids = index.events_to_choose(:around_kind(kind))
   claim every id: EventId {
-    ids.has(id) == (index.is_of_kind(id, kind) and index.windows_around(id).size() > 0)
+    ids.has(id) == (index.is_of_kind(id, kind) and index.catalog.windows_around(id).size() > 0)
   }
 
   claim are_in_order(ids)
   claim index.kind_targets.has(kind) == (ids.size > 0)
   claim if index.kind_targets.get(kind) is some(targets) {
-    every event in targets.starts.given { event.span == index.windows_around(event.id) }
+    every event in targets.windows.given { event.span == index.catalog.windows_around(event.id) }
   }
 
   prove every id in index.targets.ids {
-    any event in index.targets.starts.given { event.id == id }
+    any event in index.targets.windows.given { event.id == id }
   }
 
-  prove every event in index.targets.starts.given {
+  prove every event in index.targets.windows.given {
     if index.is_of_kind(event.id, kind) { ids.has(event.id) }
   }
 
-  filtering_keeps_order(index.layout.sources, index.targets.starts.given, kind)
+  filtering_keeps_order(index.sources(), index.targets.windows.given, kind)
 }
 
 proof fn filtering_keeps_order(sources: [Source], events: [EventSpan], kind: Text) {

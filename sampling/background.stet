@@ -14,7 +14,7 @@ pub fn Index.nth_background(self, n: Int) -> Window {
   claim result.pad_before == 0 and result.pad_after == 0 and result.event is none
 
   // A whole margin lies between the window and each event of its source.
-  claim every event in @layout.sources[result.source].events {
+  claim every event in @sources()[result.source].events {
     result.offset - event.end >= @margin or event.start - (result.offset + result.size) >= @margin
   } by {
     background_keeps_its_distance(self, result.source, result.offset, event)
@@ -46,7 +46,7 @@ BarredSource is Shown {
 pub fn Index.sources_without_background(self) -> List<BarredSource> {
   claim never panics
   claim every barred in result { @is_true_background_report(barred) }
-  claim every source in 0..@layout.sources.size {
+  claim every source in 0..@sources().size {
     if @lacks_background(source) {
       any barred in result { barred.source == source }
     }
@@ -57,7 +57,7 @@ pub fn Index.sources_without_background(self) -> List<BarredSource> {
   }
 
   var found = List<BarredSource>()
-  for source in 0..@layout.sources.size {
+  for source in 0..@sources().size {
     if @background_report_on(source) is some(barred) { found.push(barred) }
   }
 
@@ -65,7 +65,7 @@ pub fn Index.sources_without_background(self) -> List<BarredSource> {
 }
 
 fn Index.background_report_on(self, source: Size) -> BarredSource? {
-  require source < @layout.sources.size
+  require source < @sources().size
   claim if result is some(barred) {
     barred.source == source and @is_true_background_report(barred)
   } else {
@@ -82,7 +82,7 @@ fn Index.background_report_on(self, source: Size) -> BarredSource? {
 // Whether `size` positions from `offset` on are all inside one source, usable and unbarred.
 pub spec fn Index.is_background(self, source: Int, offset: Int, size: Int) -> Bool {
   @is_clear(source, offset, size) and every position in offset..offset + size {
-    not @layout.sources[source].is_barred(position, @margin)
+    not @sources()[source].is_barred(position, @margin)
   }
 }
 
@@ -137,9 +137,8 @@ pub proof fn background_covering_is_right(index: Index, source: Int, position: I
 }
 
 proof fn background_exists(index: Index) {
-  claim (index.background_count() > 0) == any source in 0..index.layout.sources.size {
-    index.has_background_run(source, index.window_size)
-  }
+  claim (index.background_count() > 0)
+    == any source in 0..index.sources().size { index.has_background_run(source, index.window_size) }
 
   prove every source: Int {
     every offset: Int {
@@ -155,7 +154,7 @@ proof fn background_exists(index: Index) {
 }
 
 proof fn background_is_its_layout(index: Index, source: Int) {
-  require 0 <= source < index.layout.sources.size
+  require 0 <= source < index.sources().size
   claim every offset: Int {
     every size: Int {
       index.is_background(source, offset, size)
@@ -166,13 +165,13 @@ proof fn background_is_its_layout(index: Index, source: Int) {
 
 proof fn background_keeps_its_distance(index: Index, source: Int, offset: Int, event: Span) {
   require index.is_background(source, offset, index.window_size)
-  require index.layout.sources[source].events.has(event)
+  require index.sources()[source].events.has(event)
   claim offset - event.end >= index.margin
     or event.start - (offset + index.window_size) >= index.margin
 
   // If they were any closer, this position would be in both.
   spec position = max(offset, event.start - index.margin)
   prove if position < offset + index.window_size {
-    not index.layout.sources[source].is_barred(position, index.margin)
+    not index.sources()[source].is_barred(position, index.margin)
   }
 }

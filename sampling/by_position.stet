@@ -5,7 +5,7 @@
 
 part of random_windows
 
-pub fn Index.padded_count(self) -> Int { @padded.count() }
+pub fn Index.padded_count(self) -> Int { @catalog.padded.count() }
 
 // Returns the padded window that has this number.
 pub fn Index.nth_padded(self, n: Int) -> Window {
@@ -19,8 +19,8 @@ pub fn Index.nth_padded(self, n: Int) -> Window {
   claim result.pad_after == 0 or not @is_clear(result.source, result.offset + result.size, 1)
 
   // The window's last slot is `step` positions into the stretch, or would be if that went on.
-  (block, step) = @padded.find(n)
-  stretch = @layout.stretches[block]
+  (block, step) = @catalog.padded.find(n)
+  stretch = @catalog.layout.stretches[block]
   first = step - (@window_size - 1)
   last = min(step, stretch.span.size() - 1)
   Window {
@@ -37,9 +37,9 @@ fn Index.padded_covering(self, source: Int, position: Int) -> Span {
   claim 0 <= result.start <= result.end <= @padded_count()
   claim result.size() == if @is_clear(source, position, 1) { @window_size } else { 0 }
 
-  block = @layout.seek(source, position)
-  if @layout.stretches.get(block) is some(stretch) and stretch.has(source, position) {
-    start = @padded.bounds[block] + (position - stretch.span.start)
+  block = @catalog.layout.seek(source, position)
+  if @catalog.layout.stretches.get(block) is some(stretch) and stretch.has(source, position) {
+    start = @catalog.padded.bounds[block] + (position - stretch.span.start)
     return Span { start, end: start + @window_size }
   }
 

@@ -3,7 +3,7 @@
 
 part of random_windows
 
-pub fn Index.start_count(self) -> Int { @starts.count() }
+pub fn Index.start_count(self) -> Int { @catalog.starts.count() }
 
 // Returns the window at the legal start that has this number.
 pub fn Index.nth_start(self, n: Int) -> Window {
@@ -11,8 +11,8 @@ pub fn Index.nth_start(self, n: Int) -> Window {
   claim result.size == @window_size and @is_clear(result.source, result.offset, @window_size)
   claim result.pad_before == 0 and result.pad_after == 0 and result.event is none
 
-  (block, step) = @starts.find(n)
-  stretch = @layout.stretches[block]
+  (block, step) = @catalog.starts.find(n)
+  stretch = @catalog.layout.stretches[block]
   Window { source: stretch.source, offset: stretch.span.start + step, size: @window_size }
 }
 
@@ -20,7 +20,7 @@ pub fn Index.nth_start(self, n: Int) -> Window {
 fn Index.starts_before(self, source: Int, offset: Int) -> Int {
   claim 0 <= result <= @start_count()
 
-  @starts.before(@layout, source, offset)
+  @catalog.starts.before(@catalog.layout, source, offset)
 }
 
 // No start has two numbers.
@@ -52,7 +52,7 @@ pub proof fn no_start_is_missed(index: Index, source: Int, offset: Int) {
 
 proof fn starts_exist(index: Index) {
   claim (index.start_count() > 0)
-    == any source in 0..index.layout.sources.size { index.has_room(source) }
+    == any source in 0..index.sources().size { index.has_room(source) }
 
   if index.start_count() > 0 { prove index.has_room(index.nth_start(0).source) }
 }

@@ -4,49 +4,35 @@
 
 part of random_windows
 
-// Returns the numbers of a source's windows, if it's a clip that can be padded. One with an
-// unusable position can't, since each of its windows would include that.
-fn clip_tickets(
-  layout: Layout,
-  starts: Tickets,
-  padded: Tickets,
-  window_size: Int,
-  source: Int,
-) -> Span? {
-  proved require are_tickets_for(layout, starts, padded, window_size)
-  claim (result is not none) == is_clean_clip(layout.sources, window_size, source)
+// Returns the numbers of a source's windows, if it's a padded clip. One with an unusable position
+// isn't padded, since each of its windows would include that.
+fn Catalog.clip_windows(self, source: Int) -> Span? {
+  claim (result is not none)
+    == (@pad_clips and is_clean_clip(@layout.sources, @window_size, source))
   claim if result is some(span) {
-    span.start >= starts.count()
-      and span.end - span.start == window_size - layout.sources[source].length + 1
+    span.start >= @starts.count()
+      and span.end - span.start == @window_size - @layout.sources[source].length + 1
   }
 
-  length = (try layout.sources.get(source)).length
-  if length >= window_size { return none }
+  if not @pad_clips { return none }
+  length = (try @layout.sources.get(source)).length
+  if length >= @window_size { return none }
 
-  block = layout.seek(source, 0)
-  stretch = try layout.stretches.get(block)
+  block = @layout.seek(source, 0)
+  stretch = try @layout.stretches.get(block)
   if stretch.source != source or stretch.span.size() < length { return none }
 
   // Each stretch is left a number for each of its windows that has padding. That's enough for a
   // clip, and comes to no more than `padded.count()`, so the numbers fit in an Int.
-  proof padding_adds_up(layout, starts, padded, window_size, 0, block)
-  proof padding_adds_up(layout, starts, padded, window_size, block + 1, layout.stretches.size)
-  start = starts.count() + (padded.bounds[block] - starts.bounds[block])
-  Span { start, end: start + (window_size - length + 1) }
-}
-
-// Returns the numbers of a source's windows, if it's a clip that this index pads.
-fn Index.clip_windows(self, source: Int) -> Span? {
-  if @pad_clips {
-    clip_tickets(@layout, @starts, @padded, @window_size, source)
-  } else {
-    none
-  }
+  proof padding_adds_up(self, 0, block)
+  proof padding_adds_up(self, block + 1, @layout.stretches.size)
+  start = @starts.count() + (@padded.bounds[block] - @starts.bounds[block])
+  Span { start, end: start + (@window_size - length + 1) }
 }
 
 // Whether the option is on, and this source is shorter than a window and all usable.
 pub spec fn Index.is_padded_clip(self, source: Int) -> Bool {
-  @pad_clips and is_clean_clip(@layout.sources, @window_size, source)
+  @pad_clips and is_clean_clip(@sources(), @window_size, source)
 }
 
 spec fn is_clean_clip(sources: [Source], window_size: Int, source: Int) -> Bool {
@@ -55,23 +41,13 @@ spec fn is_clean_clip(sources: [Source], window_size: Int, source: Int) -> Bool 
     and sources[source].is_clear(0, sources[source].length)
 }
 
-spec fn are_tickets_for(
-  layout: Layout,
-  starts: Tickets,
-  padded: Tickets,
-  window_size: Int,
-) -> Bool {
-  window_size >= 1
-    and starts.are_for(layout.stretches, 1 - window_size)
-    and padded.are_for(layout.stretches, window_size - 1)
-}
-
 // An event in a padded clip has one window for each split of the blanks, and no legal start.
 pub proof fn no_split_is_missed(index: Index, id: EventId, blanks_before: Int) {
   require index.has_event(id) and index.is_padded_clip(id.source)
 
-  spec blanks = index.window_size - index.layout.sources[id.source].length
-  claim index.windows_around(id).size() == blanks + 1 and index.starts_around(id).size() == 0
+  spec blanks = index.window_size - index.sources()[id.source].length
+  claim index.catalog.windows_around(id).size() == blanks + 1
+    and index.starts_around(id).size() == 0
   claim if 0 <= blanks_before <= blanks {
     index.nth_around(id, blanks_before).pad_before == blanks_before
   }
@@ -80,38 +56,30 @@ pub proof fn no_split_is_missed(index: Index, id: EventId, blanks_before: Int) {
 // Any other event has just the windows at its legal starts.
 pub proof fn only_clips_gain_windows(index: Index, id: EventId) {
   require not index.is_padded_clip(id.source)
-  claim index.windows_around(id) == index.starts_around(id)
+  claim index.catalog.windows_around(id) == index.starts_around(id)
 }
 
 // No two clips share a number.
 proof fn clips_are_apart(index: Index, earlier: Int, later: Int) {
   require earlier < later
-  claim if index.clip_windows(earlier) is some(a) and index.clip_windows(later) is some(b) {
+  claim if index.catalog.clip_windows(earlier) is some(a)
+      and index.catalog.clip_windows(later) is some(b) {
     a.end <= b.start
   }
 
   if index.is_padded_clip(earlier) and index.is_padded_clip(later) {
-    spec first = index.layout.seek(earlier, 0) + 1
-    spec end = index.layout.seek(later, 0)
-    padding_adds_up(index.layout, index.starts, index.padded, index.window_size, first, end)
+    spec first = index.catalog.layout.seek(earlier, 0) + 1
+    spec end = index.catalog.layout.seek(later, 0)
+    padding_adds_up(index.catalog, first, end)
   }
 }
 
 // Any run of stretches has at least as many padded windows as legal starts.
-proof fn padding_adds_up(
-  layout: Layout,
-  starts: Tickets,
-  padded: Tickets,
-  window_size: Int,
-  first: Int,
-  end: Int,
-) {
-  require are_tickets_for(layout, starts, padded, window_size)
-  require 0 <= first <= end <= layout.stretches.size
+proof fn padding_adds_up(catalog: Catalog, first: Int, end: Int) {
+  require 0 <= first <= end <= catalog.layout.stretches.size
   decreases end - first
-  claim padded.bounds[end] - padded.bounds[first] >= starts.bounds[end] - starts.bounds[first]
+  claim catalog.padded.bounds[end] - catalog.padded.bounds[first]
+    >= catalog.starts.bounds[end] - catalog.starts.bounds[first]
 
-  if first < end {
-    padding_adds_up(layout, starts, padded, window_size, first, end - 1)
-  }
+  if first < end { padding_adds_up(catalog, first, end - 1) }
 }

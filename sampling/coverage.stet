@@ -48,12 +48,12 @@ fn Index.coverage(self, sampling: Sampling, source: Int, position: Int) -> Cover
     :by_start => (@starts_covering(source, position).size(), @start_count())
     :by_position => (@padded_covering(source, position).size(), @padded_count())
     :around_event(id) => {
-      around = @windows_around(id)
+      around = @catalog.windows_around(id)
       (around.overlap(@windows_covering(source, position)), around.size())
     }
-    :around_any_event => return :events(@targets.starts, @windows_covering(source, position))
+    :around_any_event => return :events(@targets.windows, @windows_covering(source, position))
     :around_kind(kind) =>
-      return :events(@kind_targets[kind].starts, @windows_covering(source, position))
+      return :events(@kind_targets[kind].windows, @windows_covering(source, position))
     :background => (@background_covering(source, position).size(), @background_count())
   }
 
@@ -63,18 +63,16 @@ fn Index.coverage(self, sampling: Sampling, source: Int, position: Int) -> Cover
 // A chance is `hits` in `outcomes`. That's the share of the windows that cover the position, or the
 // mean of each event's share.
 spec fn Index.hits(self, sampling: Sampling, source: Int, position: Int) -> Int {
-  if not (0 <= source < @layout.sources.size and 0 <= position < @layout.sources[source].length) {
-    return 0
-  }
+  if not (0 <= source < @sources().size and 0 <= position < @sources()[source].length) { return 0 }
 
   covering = @windows_covering(source, position)
   match sampling {
     :by_start => @starts_covering(source, position).size()
     :by_position => if @is_clear(source, position, 1) { @window_size } else { 0 }
-    :around_event(id) => @windows_around(id).overlap(covering)
-    :around_any_event => @targets.starts.hits(covering)
+    :around_event(id) => @catalog.windows_around(id).overlap(covering)
+    :around_any_event => @targets.windows.hits(covering)
     :around_kind(kind) => if @kind_targets.get(kind) is some(targets) {
-      targets.starts.hits(covering)
+      targets.windows.hits(covering)
     } else {
       0
     }
@@ -88,10 +86,10 @@ spec fn Index.outcomes(self, sampling: Sampling) -> Int {
   match sampling {
     :by_start => @start_count()
     :by_position => @padded_count()
-    :around_event(id) => @windows_around(id).size()
-    :around_any_event => @targets.starts.outcomes()
+    :around_event(id) => @catalog.windows_around(id).size()
+    :around_any_event => @targets.windows.outcomes()
     :around_kind(kind) => if @kind_targets.get(kind) is some(targets) {
-      targets.starts.outcomes()
+      targets.windows.outcomes()
     } else {
       0
     }
@@ -100,17 +98,16 @@ spec fn Index.outcomes(self, sampling: Sampling) -> Int {
 }
 
 fn Index.has_position(self, source: Int, position: Int) -> Bool {
-  claim result
-    == (0 <= source < @layout.sources.size and 0 <= position < @layout.sources[source].length)
+  claim result == (0 <= source < @sources().size and 0 <= position < @sources()[source].length)
 
-  @layout.sources.get(source) is some(found) and 0 <= position < found.length
+  @sources().get(source) is some(found) and 0 <= position < found.length
 }
 
 // Returns the numbers of the legal starts whose windows cover a position.
 fn Index.starts_covering(self, source: Int, position: Int) -> Span {
   require @has_position(source, position)
 
-  @starts.between(@layout, source, position - (@window_size - 1), position)
+  @catalog.starts.between(@catalog.layout, source, position - (@window_size - 1), position)
 }
 
 // Those starts' windows cover the position, and no others do.
@@ -125,15 +122,15 @@ pub proof fn starts_covering_are_right(index: Index, source: Int, position: Int,
 fn Index.windows_covering(self, source: Int, position: Int) -> Span {
   require @has_position(source, position)
 
-  @clip_windows(source) else @starts_covering(source, position)
+  @catalog.clip_windows(source) else @starts_covering(source, position)
 }
 
 // Those numbers say which of the windows around an event cover the position.
 pub proof fn windows_around_cover(index: Index, id: EventId, source: Int, position: Int, n: Int) {
-  require index.has_position(source, position) and 0 <= n < index.windows_around(id).size()
+  require index.has_position(source, position) and 0 <= n < index.catalog.windows_around(id).size()
 
   claim index.nth_around(id, n).covers(source, position)
-    == index.windows_covering(source, position).has(index.windows_around(id).start + n)
+    == index.windows_covering(source, position).has(index.catalog.windows_around(id).start + n)
 
   if index.is_padded_clip(id.source) {
     if source != id.source {

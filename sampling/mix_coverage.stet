@@ -61,7 +61,7 @@ fn Mix.ways_to_ask(self, source: Int, position: Int) -> List<Sampling> {
 
   // Where there are more events than the mix has ways, it's quicker to ask every way.
   covering = @index.windows_covering(source, position)
-  near = @index.targets.starts.overlapping(covering, limit: @weights.size)
+  near = @index.targets.windows.overlapping(covering, limit: @weights.size)
   if near.size > @weights.size { return @weights.keys() }
 
   ways = @index.ways_among(near)
@@ -91,7 +91,7 @@ fn Index.ways_among(self, near: [EventSpan]) -> Set<Sampling> {
     }
 
     ways.add(:around_event(event.id))
-    if kind_of(@layout.sources, event.id) is some(kind) { ways.add(:around_kind(kind)) }
+    if kind_of(@sources(), event.id) is some(kind) { ways.add(:around_kind(kind)) }
   }
 
   ways
@@ -187,6 +187,10 @@ proof fn other_ways_add_nothing(asked: Question, index: Index, parts: [Part], wa
 
   claim asked.sum_over(index, parts, ways)
     == parts.sum(part => part.weight * asked.numerator(index, part.sampling))
+
+  if parts.size > 0 {
+    other_ways_add_nothing(asked, index, parts[..parts.size - 1], ways)
+  }
 }
 
 proof fn hits_need_a_near_event(
@@ -197,7 +201,7 @@ proof fn hits_need_a_near_event(
   position: Int,
 ) {
   require index.has_position(source, position)
-  require every event in index.targets.starts.given {
+  require every event in index.targets.windows.given {
     near.has(event) == event_spans.overlaps(event.span, index.windows_covering(source, position))
   }
 
@@ -210,8 +214,8 @@ proof fn hits_need_a_near_event(
   }
 
   if way is :around_kind(kind) and index.kind_targets.get(kind) is some(targets) {
-    prove every event in targets.starts.given {
-      index.targets.starts.given.has(event) and index.is_of_kind(event.id, kind)
+    prove every event in targets.windows.given {
+      index.targets.windows.given.has(event) and index.is_of_kind(event.id, kind)
     }
   }
 }

@@ -16,7 +16,7 @@ ShortSource is Shown {
 pub fn Index.short_sources(self) -> List<ShortSource> {
   claim never panics
   claim every short in result { @is_true_report(short) }
-  claim every source in 0..@layout.sources.size {
+  claim every source in 0..@sources().size {
     @has_room(source) or any short in result { short.source == source }
   }
 
@@ -25,7 +25,7 @@ pub fn Index.short_sources(self) -> List<ShortSource> {
   }
 
   var found = List<ShortSource>()
-  for source in 0..@layout.sources.size {
+  for source in 0..@sources().size {
     if @report_on(source) is some(short) { found.push(short) }
   }
 
@@ -33,14 +33,14 @@ pub fn Index.short_sources(self) -> List<ShortSource> {
 }
 
 fn Index.report_on(self, source: Size) -> ShortSource? {
-  require source < @layout.sources.size
+  require source < @sources().size
   claim if result is some(short) {
     short.source == source and @is_true_report(short)
   } else {
     @has_room(source)
   }
 
-  longest = @layout.longest_stretch(source)
+  longest = @catalog.layout.longest_stretch(source)
   if longest is some(span) and span.size() >= @window_size { return none }
   ShortSource { source, longest }
 }
@@ -54,7 +54,7 @@ pub spec fn Index.has_room(self, source: Int) -> Bool { @has_run(source, @window
 
 // The source has no room, the stretch is usable, and none is longer, or as long and earlier.
 pub spec fn Index.is_true_report(self, short: ShortSource) -> Bool {
-  0 <= short.source < @layout.sources.size
+  0 <= short.source < @sources().size
     and not @has_room(short.source)
     and if short.longest is some(span) {
       span.start < span.end
