@@ -111,7 +111,7 @@ pub type Index {
   background_starts: Tickets,
 }
   claim @window_size >= 1 and @margin >= 0
-  claim @catalog.window_size == @window_size and @catalog.pad_clips == @pad_clips
+  claim @catalog.window_size == @window_size and (@catalog.clips is not none) == @pad_clips
   claim every id: EventId {
     @targets.ids.has(id) == (@catalog.windows_around(id).size() > 0)
   }

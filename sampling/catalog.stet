@@ -3,10 +3,17 @@
 
 part of random_windows
 
-type Catalog { window_size: Int, pad_clips: Bool, layout: Layout, starts: Tickets, padded: Tickets }
+type Catalog {
+  window_size: Int,
+  layout: Layout,
+  starts: Tickets,
+  padded: Tickets,
+  clips: Tickets? = none,  // If clips are padded, this has a block for each source.
+}
   claim @window_size >= 1
   claim @starts.are_for(@layout.stretches, 1 - @window_size)
   claim @padded.are_for(@layout.stretches, @window_size - 1)
+  claim if @clips is some(clips) { @are_clip_tickets(clips) }
 
 // Returns none if there are more padded windows than an Int can count.
 fn Catalog.new(take sources: List<Source>, window_size: Int, pad_clips: Bool) -> Catalog? {
@@ -16,5 +23,7 @@ fn Catalog.new(take sources: List<Source>, window_size: Int, pad_clips: Bool) ->
   layout = Layout.new(sources)
   starts = try Tickets.of(layout.stretches, 1 - window_size)
   padded = try Tickets.of(layout.stretches, window_size - 1)
-  Catalog { window_size, pad_clips, layout, starts, padded }
+  var catalog = Catalog { window_size, layout, starts, padded }
+  if pad_clips { catalog.clips = catalog.number_clips() }
+  catalog
 }

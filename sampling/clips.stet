@@ -4,41 +4,61 @@
 
 part of random_windows
 
-// Returns the numbers of a source's windows, if it's a padded clip. One with an unusable position
-// isn't padded, since each of its windows would include that.
+// Counts the ways to split a clip's blanks. Any other source has none, and nor does a clip with an
+// unusable position, since each of its windows would include that.
+fn split_count(source: Source, window_size: Int) -> Int {
+  claim if source.is_valid() {
+    result == if is_clean_clip(source, window_size) { window_size - source.length + 1 } else { 0 }
+  }
+
+  prove every bad in source.unusable { bad.start >= bad.end or not source.is_usable(bad.start) }
+  is_clean = source.unusable.all(bad => bad.start == bad.end)
+  if 0 < source.length < window_size and is_clean { window_size - source.length + 1 } else { 0 }
+}
+
+// Gives each source a ticket for each of its splits.
+fn Catalog.number_clips(self) -> Tickets {
+  claim @are_clip_tickets(result)
+
+  proof splits_fit(self, @layout.sources.size)
+  Tickets.of_weights(@layout.sources.map(source => split_count(source, @window_size)))
+    else panic("there are no more splits than padded windows")
+}
+
+// Returns the numbers of a source's windows, if it's a padded clip.
 fn Catalog.clip_windows(self, source: Int) -> Span? {
   claim (result is not none)
-    == (@pad_clips and is_clean_clip(@layout.sources, @window_size, source))
+    == (@clips is not none
+      and @layout.sources.get(source) is some(found)
+      and is_clean_clip(found, @window_size))
   claim if result is some(span) {
     span.start >= @starts.count()
       and span.end - span.start == @window_size - @layout.sources[source].length + 1
   }
 
-  if not @pad_clips { return none }
-  length = (try @layout.sources.get(source)).length
-  if length >= @window_size { return none }
+  clips = try @clips
+  first = try clips.bounds.get(source)
+  end = try clips.bounds.get(source + 1)
+  if first == end { return none }
+  Span { start: @starts.count() + first, end: @starts.count() + end }
+}
 
-  block = @layout.seek(source, 0)
-  stretch = try @layout.stretches.get(block)
-  if stretch.source != source or stretch.span.size() < length { return none }
-
-  // Each stretch is left a number for each of its windows that has padding. That's enough for a
-  // clip, and comes to no more than `padded.count()`, so the numbers fit in an Int.
-  proof padding_adds_up(self, 0, block)
-  proof padding_adds_up(self, block + 1, @layout.stretches.size)
-  start = @starts.count() + (@padded.bounds[block] - @starts.bounds[block])
-  Span { start, end: start + (@window_size - length + 1) }
+// Whether each source has a ticket for each split, and an Int can number them after the starts.
+spec fn Catalog.are_clip_tickets(self, clips: Tickets) -> Bool {
+  clips.bounds.size == @layout.sources.size + 1
+    and @starts.count() + clips.count() <= Int.max_value()
+    and every number, source in @layout.sources {
+      clips.bounds[number + 1] - clips.bounds[number] == split_count(source, @window_size)
+    }
 }
 
 // Whether the option is on, and this source is shorter than a window and all usable.
 pub spec fn Index.is_padded_clip(self, source: Int) -> Bool {
-  @pad_clips and is_clean_clip(@sources(), @window_size, source)
+  @pad_clips and 0 <= source < @sources().size and is_clean_clip(@sources()[source], @window_size)
 }
 
-spec fn is_clean_clip(sources: [Source], window_size: Int, source: Int) -> Bool {
-  0 <= source < sources.size
-    and 0 < sources[source].length < window_size
-    and sources[source].is_clear(0, sources[source].length)
+spec fn is_clean_clip(source: Source, window_size: Int) -> Bool {
+  0 < source.length < window_size and source.is_clear(0, source.length)
 }
 
 // An event in a padded clip has one window for each split of the blanks, and no legal start.
@@ -66,11 +86,25 @@ proof fn clips_are_apart(index: Index, earlier: Int, later: Int) {
       and index.catalog.clip_windows(later) is some(b) {
     a.end <= b.start
   }
+}
 
-  if index.is_padded_clip(earlier) and index.is_padded_clip(later) {
-    spec first = index.catalog.layout.seek(earlier, 0) + 1
-    spec end = index.catalog.layout.seek(later, 0)
-    padding_adds_up(index.catalog, first, end)
+// Each of a clip's splits is a padded window that isn't a legal start. So the first sources have
+// no more splits and legal starts than padded windows.
+proof fn splits_fit(catalog: Catalog, count: Int) {
+  require 0 <= count <= catalog.layout.sources.size
+  decreases count
+
+  spec end = catalog.layout.seek(count, 0)
+  claim catalog.layout.sources[..count].sum(source => split_count(source, catalog.window_size))
+    <= catalog.padded.bounds[end] - catalog.starts.bounds[end]
+
+  if count == 0 {
+    padding_adds_up(catalog, 0, end)
+  } else {
+    spec first = catalog.layout.seek(count - 1, 0)
+    splits_fit(catalog, count - 1)
+    padding_adds_up(catalog, first, end)
+    if first < end { padding_adds_up(catalog, first + 1, end) }
   }
 }
 
