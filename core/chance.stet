@@ -1,4 +1,14 @@
 // An exact probability. Its parts are big numbers, since a sum over events can outgrow any Int.
+//
+// If a draw chooses just once, its chance is one Share, which `Chance.of` reduces. If it first
+// chooses an event, or a part of a mix, its chance is added up in four steps:
+// 1. A Share says how many of one event's windows cover the position.
+// 2. A Term stands for all the shares that have one total, scaled by how likely their events are to
+//    be chosen. `terms_of` makes those of one way to draw, and a mix puts its ways' in one list.
+// 3. A Sum is the terms added up, and not yet reduced. Its denominator is a Product, which
+//    remembers its factors.
+// 4. A Chance is that sum divided by the total weight, and reduced with the help of those factors.
+// `weighted_mean` takes the last two steps.
 
 part mean
 part product

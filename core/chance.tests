@@ -6,7 +6,9 @@ expect Chance.of(8, 8) == Chance.of(1, 1)
 expect Chance.of(1, 3).to_float() == 1.0 / 3.0
 expect Chance.of(0, 3).to_float() == 0.0
 
-fn mean_of(shares: [Share], count: Int) -> Chance { mean(terms_of(shares, count, weight: 1), 1) }
+fn mean_of(shares: [Share], events: Int) -> Chance {
+  weighted_mean(terms_of(shares, events, weight: 1), total_weight: 1)
+}
 
 expect mean_of([], 3) == Chance.of(0, 1)
 
@@ -19,8 +21,8 @@ test "a mean doesn't overflow" {
 
 test "a weighted term doesn't overflow" {
   most = Int.max_value()
-  term = Term { weight: most, hits: i128(most) * most, total: most, count: most }
-  expect mean([term], most) == Chance.of(1, 1)
+  term = Term { weight: most, hits: i128(most) * most, total: most, events: most }
+  expect weighted_mean([term], most) == Chance.of(1, 1)
 }
 
 type Total = Int where 1 <= it <= 1 << 53

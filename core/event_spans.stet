@@ -1,6 +1,6 @@
 // The tickets of each event's windows, arranged so that those near a position are quick to find.
 
-import ./chance { Chance, Denominator, Share, Term, add_up_to, mean, terms_of }
+import ./chance { Chance, Denominator, Share, Term, add_up_to, terms_of, weighted_mean }
 import ./source { EventId, Span }
 
 // An event, and the tickets of its windows.
@@ -33,12 +33,13 @@ pub fn EventSpans.of(take events: List<EventSpan>) -> EventSpans {
 }
 
 // Returns the chance of a ticket in `wanted`, if an event is chosen evenly, and then one of its
-// tickets.
+// tickets. `Index.chance` could make these two calls itself, but without the claim here its proof
+// takes a long search.
 pub fn EventSpans.chance_of(self, wanted: Span) -> Chance {
   proved require @given.size > 0
   claim result.equals(@hits(wanted), @outcomes())
 
-  mean(@terms(wanted, weight: 1), 1)
+  weighted_mean(@terms(wanted, weight: 1), total_weight: 1)
 }
 
 // Returns terms that add up to `weight` times that chance.

@@ -5,10 +5,11 @@ part of chance
 // A fraction that needn't be in lowest terms.
 pub data Share { hits: Int, total: Int } where 0 <= hits <= total and total > 0
 
-// The fraction (weight × hits) ÷ (total × count). It stands for the shares that have one total, in
-// a mean of `count` chances that's added `weight` times.
-pub data Term { weight: Int, hits: i128, total: Int, count: Int }
-  where weight >= 0 and hits >= 0 and total > 0 and count > 0
+// The fraction (weight × hits) ÷ (total × events). It stands for the shares that have one total, in
+// a way to draw that has this weight, and chooses among this many events. A way that has only one
+// share counts as having one event.
+pub data Term { weight: Int, hits: i128, total: Int, events: Int }
+  where weight >= 0 and hits >= 0 and total > 0 and events > 0
 
 // Claims have no fractions, so they add up shares over a common denominator, which has no limit.
 pub spec data Denominator { value: Int }
@@ -18,7 +19,7 @@ pub spec fn Denominator.suits(self, shares: [Share]) -> Bool {
 }
 
 pub spec fn Denominator.suits_terms(self, terms: [Term]) -> Bool {
-  @value > 0 and every term in terms { @value % (term.total * term.count) == 0 }
+  @value > 0 and every term in terms { @value % (term.total * term.events) == 0 }
 }
 
 // The numerator that `hits` in `total` has over this denominator.
@@ -31,7 +32,7 @@ pub spec fn Denominator.sum_of(self, shares: [Share]) -> Int {
 }
 
 pub spec fn Denominator.sum_of_terms(self, terms: [Term]) -> Int {
-  terms.sum(term => @numerator_of(term.weight * term.hits, term.total * term.count))
+  terms.sum(term => @numerator_of(term.weight * term.hits, term.total * term.events))
 }
 
 spec fn Denominator.sum_of_groups(self, groups: [MapEntry<Int, i128>]) -> Int {
@@ -47,31 +48,31 @@ pub spec fn add_up_to(terms: [Term], hits: Int, total: Int) -> Bool {
   }
 }
 
-// Returns the terms of `weight` times the mean of `count` chances, which are these shares and then
-// zeros.
-pub fn terms_of(shares: [Share], count: Int, weight: Int) -> List<Term> {
-  require count > 0 and shares.size <= count and weight >= 0
+// Returns the terms of `weight` times the mean share of this many events. Those that aren't listed
+// have a share of 0.
+pub fn terms_of(shares: [Share], events: Int, weight: Int) -> List<Term> {
+  require events > 0 and shares.size <= events and weight >= 0
   claim every common: Denominator {
     if common.suits(shares) {
-      add_up_to(result, weight * common.sum_of(shares), common.value * count)
+      add_up_to(result, weight * common.sum_of(shares), common.value * events)
     }
   }
 
   groups = hits_by_total(shares).entry_list()
-  terms = groups.map(group => Term { weight, hits: group.value, total: group.key, count })
+  terms = groups.map(group => Term { weight, hits: group.value, total: group.key, events })
   prove every common: Denominator {
     if common.suits(shares) {
-      add_up_to(terms, weight * common.sum_of(shares), common.value * count)
+      add_up_to(terms, weight * common.sum_of(shares), common.value * events)
     }
   } by {
     prove every larger: Denominator {
-      if larger.value > 0 and larger.value % (common.value * count) == 0 {
+      if larger.value > 0 and larger.value % (common.value * events) == 0 {
         larger.suits_terms(terms)
           and larger.sum_of_terms(terms)
-            == larger.numerator_of(weight * common.sum_of(shares), common.value * count)
+            == larger.numerator_of(weight * common.sum_of(shares), common.value * events)
       }
     } by {
-      groups_add_up(groups, terms, count, weight, common, larger)
+      groups_add_up(groups, terms, events, weight, common, larger)
     }
   }
 
@@ -108,56 +109,56 @@ fn hits_by_total(shares: [Share]) -> Map<Int, i128> {
   groups
 }
 
-// Returns the mean of `count` chances whose sum is that of these terms.
-pub fn mean(take terms: List<Term>, count: Int) -> Chance {
-  require count > 0
+// Returns the chance of a draw that chooses a way by its weight, from the terms of all its ways.
+pub fn weighted_mean(take terms: List<Term>, total_weight: Int) -> Chance {
+  require total_weight > 0
   claim every common: Denominator {
     if common.suits_terms(old terms) {
-      result.equals(common.sum_of_terms(old terms), common.value * count)
+      result.equals(common.sum_of_terms(old terms), common.value * total_weight)
     }
   }
 
   // A mix may reach one event in several ways. Side by side, its terms share a denominator.
   terms.sort_by(term => term.total)
-  Sum.of(terms).divided_by(count)
+  Sum.of(terms).divided_by(total_weight)
 }
 
 // A term for each group gives their weighted mean.
 proof fn groups_add_up(
   groups: [MapEntry<Int, i128>],
   terms: [Term],
-  count: Int,
+  events: Int,
   weight: Int,
   common: Denominator,
   larger: Denominator,
 ) {
-  require count > 0 and common.value > 0 and terms.size == groups.size
-  require larger.value > 0 and larger.value % (common.value * count) == 0
+  require events > 0 and common.value > 0 and terms.size == groups.size
+  require larger.value > 0 and larger.value % (common.value * events) == 0
   require every at, term in terms {
     term.weight == weight
       and term.hits == groups[at].value
       and term.total == groups[at].key
-      and term.count == count
+      and term.events == events
       and common.value % term.total == 0
   }
 
-  spec scale = larger.value / (common.value * count)
+  spec scale = larger.value / (common.value * events)
   claim larger.suits_terms(terms)
   claim larger.sum_of_terms(terms) == weight * common.sum_of_groups(groups) * scale
 
   if terms.last() is some(last) {
     spec rest = terms.size - 1
-    groups_add_up(groups[..rest], terms[..rest], count, weight, common, larger)
-    quotients_multiply(larger.value, common.value, last.total, count)
-    prove larger.numerator_of(last.weight * last.hits, last.total * last.count)
+    groups_add_up(groups[..rest], terms[..rest], events, weight, common, larger)
+    quotients_multiply(larger.value, common.value, last.total, events)
+    prove larger.numerator_of(last.weight * last.hits, last.total * last.events)
       == weight * common.numerator_of(groups[rest].value, groups[rest].key) * scale
   }
 }
 
-proof fn quotients_multiply(larger: Int, common: Int, total: Int, count: Int) {
-  require larger > 0 and common > 0 and total > 0 and count > 0
-  require larger % (common * count) == 0 and common % total == 0
+proof fn quotients_multiply(larger: Int, common: Int, total: Int, events: Int) {
+  require larger > 0 and common > 0 and total > 0 and events > 0
+  require larger % (common * events) == 0 and common % total == 0
 
-  spec quotient = larger / (common * count) * (common / total)
-  claim larger % (total * count) == 0 and larger / (total * count) == quotient
+  spec quotient = larger / (common * events) * (common / total)
+  claim larger % (total * events) == 0 and larger / (total * events) == quotient
 }

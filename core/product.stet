@@ -24,7 +24,8 @@ fn Product.times(take self, take other: Product) -> Product {
 fn Product.gcd(self, n: Nat) -> Nat {
   factors = @factors else return n.gcd(@nat)
 
-  // The remainder has the same common divisors, and its size halves at each level.
+  // The remainder has the same common divisors, and its size halves at each level. There's none
+  // only if the product is 0, and the greatest common divisor of n and 0 is n.
   division = n.div_rem(@nat) else return n
   first = factors.0.gcd(division.remainder)
   first.mul(factors.1.gcd(divide(division.remainder, first)))

@@ -28,7 +28,7 @@ fn Sum.of(terms: [Term]) -> Sum {
     [] => Sum { numerator: nat(0), denominator: Product { nat: nat(1) } }
     [term] => Sum {
       numerator: Integer.from_i128(term.hits).magnitude.mul(nat(term.weight)),
-      denominator: Product { nat: Integer.from_i128(i128(term.total) * term.count).magnitude },
+      denominator: Product { nat: Integer.from_i128(i128(term.total) * term.events).magnitude },
     }
     else => {
       half = terms.size / 2
@@ -72,14 +72,14 @@ fn Sum.plus(take self, take other: Sum) -> Sum {
   }
 }
 
-// Returns the mean of `count` chances that have this sum, in lowest terms.
-fn Sum.divided_by(take self, count: Int) -> Chance {
-  require count > 0
+// Returns the quotient in lowest terms.
+fn Sum.divided_by(take self, total_weight: Int) -> Chance {
+  require total_weight > 0
   claim if (old self).denominator.nat.value() > 0 {
-    result.equals((old self).numerator.value(), (old self).denominator.nat.value() * count)
+    result.equals((old self).numerator.value(), (old self).denominator.nat.value() * total_weight)
   }
 
-  denominator = Product { nat: nat(count) }.times(@denominator)
+  denominator = Product { nat: nat(total_weight) }.times(@denominator)
   factor = denominator.gcd(@numerator)
   Chance { numerator: divide(@numerator, factor), denominator: divide(denominator.nat, factor) }
 }

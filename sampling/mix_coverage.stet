@@ -38,7 +38,7 @@ pub fn Mix.chance(self, source: Int, position: Int) -> Chance fails NoSuchPositi
   }
 
   proof other_ways_add_nothing(asked, @index, @parts, ways)
-  chances.mean(terms, @tickets.count())
+  chances.weighted_mean(terms, @tickets.count())
 }
 
 // Returns terms that add up to `weight` times one way's chance.
@@ -47,7 +47,7 @@ fn Index.terms(self, way: Sampling, source: Int, position: Int, weight: Int) -> 
   claim chances.add_up_to(result, weight * @hits(way, source, position), @outcomes(way))
 
   match @coverage(way, source, position) {
-    :share(share) => [Term { weight, hits: share.hits, total: share.total, count: 1 }]
+    :share(share) => [Term { weight, hits: share.hits, total: share.total, events: 1 }]
     :events(events, covering) => events.terms(covering, weight)
   }
 }
