@@ -60,6 +60,17 @@ fn Index.coverage(self, sampling: Sampling, source: Int, position: Int) -> Cover
   :share(Share { hits, total })
 }
 
+// Returns terms that add up to `weight` times one way's chance.
+fn Index.terms(self, way: Sampling, source: Int, position: Int, weight: Int) -> List<Term> {
+  proved require @has_position(source, position) and not @is_empty(way) and weight >= 0
+  claim chances.add_up_to(result, weight * @hits(way, source, position), @outcomes(way))
+
+  match @coverage(way, source, position) {
+    :share(share) => [Term { weight, hits: share.hits, total: share.total, events: 1 }]
+    :events(events, covering) => events.terms(covering, weight)
+  }
+}
+
 // A chance is `hits` in `outcomes`. That's the share of the windows that cover the position, or the
 // mean of each event's share.
 spec fn Index.hits(self, sampling: Sampling, source: Int, position: Int) -> Int {

@@ -67,6 +67,23 @@ pub fn Index.mix(self, take parts: List<Part>) -> Mix fails InvalidMix {
   Mix { index: self, parts, tickets, first_empty, weights }
 }
 
+fn weights_by_way(parts: [Part]) -> Map<Sampling, Int> {
+  proved require total_weight(parts) <= Int.max_value() and every part in parts { part.weight >= 0 }
+  claim are_weights_of(parts, result)
+
+  var weights = Map<Sampling, Int>()
+  for at, part in parts {
+    invariant are_weights_of(parts[..at], weights)
+
+    prove weight_of(parts[..at + 1], part.sampling)
+      <= total_weight(parts[..at + 1])
+      <= total_weight(parts)
+    if part.weight > 0 { weights.get_or_insert(part.sampling, 0) += part.weight }
+  }
+
+  weights
+}
+
 // Picks a part by its weight, and then draws a window as `Index.draw` does.
 pub fn Mix.draw(self, edit rng: Rng) -> MixedWindow fails EmptyPart {
   claim never panics
@@ -95,6 +112,17 @@ fn Mix.refuse_empty_part(self) fails EmptyPart {
 }
 
 spec fn total_weight(parts: [Part]) -> Int { parts.sum(part => part.weight) }
+
+spec fn weight_of(parts: [Part], way: Sampling) -> Int {
+  parts.sum(part => if part.sampling == way { part.weight } else { 0 })
+}
+
+spec fn are_weights_of(parts: [Part], weights: Map<Sampling, Int>) -> Bool {
+  every way: Sampling {
+    (weights.get(way) else 0) == weight_of(parts, way)
+      and weights.has(way) == any part in parts { part.sampling == way and part.weight > 0 }
+  }
+}
 
 pub spec fn Mix.has_empty_part(self) -> Bool {
   any part in @parts { part.weight != 0 and @index.is_empty(part.sampling) }

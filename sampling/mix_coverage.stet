@@ -41,17 +41,6 @@ pub fn Mix.chance(self, source: Int, position: Int) -> Chance fails NoSuchPositi
   chances.weighted_mean(terms, @tickets.count())
 }
 
-// Returns terms that add up to `weight` times one way's chance.
-fn Index.terms(self, way: Sampling, source: Int, position: Int, weight: Int) -> List<Term> {
-  proved require @has_position(source, position) and not @is_empty(way) and weight >= 0
-  claim chances.add_up_to(result, weight * @hits(way, source, position), @outcomes(way))
-
-  match @coverage(way, source, position) {
-    :share(share) => [Term { weight, hits: share.hits, total: share.total, events: 1 }]
-    :events(events, covering) => events.terms(covering, weight)
-  }
-}
-
 // Lists the mix's ways that may cover a position, each once. A mix of a thousand kinds has few of
 // them.
 fn Mix.ways_to_ask(self, source: Int, position: Int) -> List<Sampling> {
@@ -95,34 +84,6 @@ fn Index.ways_among(self, near: [EventSpan]) -> Set<Sampling> {
   }
 
   ways
-}
-
-fn weights_by_way(parts: [Part]) -> Map<Sampling, Int> {
-  proved require total_weight(parts) <= Int.max_value() and every part in parts { part.weight >= 0 }
-  claim are_weights_of(parts, result)
-
-  var weights = Map<Sampling, Int>()
-  for at, part in parts {
-    invariant are_weights_of(parts[..at], weights)
-
-    prove weight_of(parts[..at + 1], part.sampling)
-      <= total_weight(parts[..at + 1])
-      <= total_weight(parts)
-    if part.weight > 0 { weights.get_or_insert(part.sampling, 0) += part.weight }
-  }
-
-  weights
-}
-
-spec fn weight_of(parts: [Part], way: Sampling) -> Int {
-  parts.sum(part => if part.sampling == way { part.weight } else { 0 })
-}
-
-spec fn are_weights_of(parts: [Part], weights: Map<Sampling, Int>) -> Bool {
-  every way: Sampling {
-    (weights.get(way) else 0) == weight_of(parts, way)
-      and weights.has(way) == any part in parts { part.sampling == way and part.weight > 0 }
-  }
 }
 
 // A position whose chance is wanted, and the denominator that the parts' chances are added over.
