@@ -1,6 +1,8 @@
 // The tickets of each event's windows, arranged so that those near a position are quick to find.
 
-import ./chance { Chance, Denominator, Share, Term, add_up_to, terms_of, weighted_mean }
+import ./chance {
+  Chance, Denominator, Share, Term, add_up_to, common_denominator, terms_of, weighted_mean,
+}
 import ./source { EventId, Span }
 
 // An event, and the tickets of its windows.
@@ -48,7 +50,7 @@ pub fn EventSpans.terms(self, wanted: Span, weight: Int) -> List<Term> {
   claim add_up_to(result, weight * @hits(wanted), @outcomes())
 
   shares = @shares_in(wanted)
-  spec common = common_denominator(@given)
+  spec common = @denominator()
   proof shares_add_up(@events, wanted, common)
 
   // Sorting the events didn't change their sum.
@@ -60,36 +62,19 @@ pub fn EventSpans.terms(self, wanted: Span, weight: Int) -> List<Term> {
 pub spec fn EventSpans.hits(self, wanted: Span) -> Int {
   claim result == 0 or any event in @given { overlaps(event.span, wanted) }
 
-  @given.sum(event => weight_in(event.span, wanted, common_denominator(@given)))
+  @given.sum(event => weight_in(event.span, wanted, @denominator()))
 }
 
-pub spec fn EventSpans.outcomes(self) -> Int { common_denominator(@given).value * @given.size }
+pub spec fn EventSpans.outcomes(self) -> Int { @denominator().value * @given.size }
 
 // The share of a span that's in `wanted`, as a numerator over the common denominator.
 pub spec fn weight_in(span: Span, wanted: Span, common: Denominator) -> Int {
   common.numerator_of(span.count_in(wanted), span.end - span.start)
 }
 
-// The product of the spans' sizes.
-pub spec fn common_denominator(events: [EventSpan]) -> Denominator {
-  claim result.value > 0
-  claim every event in events {
-    if event.span.start < event.span.end { result.value % (event.span.end - event.span.start) == 0 }
-  }
-
-  last = events.last() else return Denominator { value: 1 }
-  earlier = common_denominator(events[..events.size - 1]).value
-  size = max(last.span.end - last.span.start, 1)
-  proof multiple_stays_divisible(size, earlier, size)
-  prove every event in events[..events.size - 1] {
-    if event.span.start < event.span.end {
-      (earlier * size) % (event.span.end - event.span.start) == 0
-    }
-  } by {
-    multiple_stays_divisible(earlier, size, event.span.end - event.span.start)
-  }
-
-  Denominator { value: earlier * size }
+// Every event's share is over the size of its span, which divides this.
+spec fn EventSpans.denominator(self) -> Denominator {
+  common_denominator(@given, event => event.span.end - event.span.start)
 }
 
 // For each span that overlaps `wanted`, returns how much of it does.
@@ -188,9 +173,4 @@ proof fn shares_add_up(events: [EventSpan], wanted: Span, common: Denominator) {
   claim common.sum_of(shares) == events.sum(event => weight_in(event.span, wanted, common))
 
   if events.size > 0 { shares_add_up(events[..events.size - 1], wanted, common) }
-}
-
-pub proof fn multiple_stays_divisible(n: Int, factor: Int, divisor: Int) {
-  require n >= 0 and factor >= 0 and divisor > 0 and n % divisor == 0
-  claim (n * factor) % divisor == 0
 }

@@ -14,6 +14,26 @@ pub data Term { weight: Int, hits: i128, total: Int, events: Int }
 // Claims have no fractions, so they add up shares over a common denominator, which has no limit.
 pub spec data Denominator { value: Int }
 
+// The product of the items' totals, leaving out any that isn't positive.
+pub spec fn common_denominator<T: Exact>(items: [T], total_of: pure fn(T) -> Int) -> Denominator {
+  claim result.value > 0
+  claim every item in items {
+    if total_of(item) > 0 { result.value % total_of(item) == 0 }
+  }
+
+  last = items.last() else return Denominator { value: 1 }
+  earlier = common_denominator(items[..items.size - 1], total_of).value
+  total = max(total_of(last), 1)
+  proof multiple_stays_divisible(total, earlier, total)
+  prove every item in items[..items.size - 1] {
+    if total_of(item) > 0 { (earlier * total) % total_of(item) == 0 }
+  } by {
+    multiple_stays_divisible(earlier, total, total_of(item))
+  }
+
+  Denominator { value: earlier * total }
+}
+
 pub spec fn Denominator.suits(self, shares: [Share]) -> Bool {
   @value > 0 and every share in shares { @value % share.total == 0 }
 }
@@ -161,4 +181,9 @@ proof fn quotients_multiply(larger: Int, common: Int, total: Int, events: Int) {
 
   spec quotient = larger / (common * events) * (common / total)
   claim larger % (total * events) == 0 and larger / (total * events) == quotient
+}
+
+proof fn multiple_stays_divisible(n: Int, factor: Int, divisor: Int) {
+  require n >= 0 and factor >= 0 and divisor > 0 and n % divisor == 0
+  claim (n * factor) % divisor == 0
 }

@@ -14,7 +14,7 @@ pub fn Mix.chance(self, source: Int, position: Int) -> Chance fails NoSuchPositi
   claim if fails EmptyPart { part, sampling } { @is_first_empty_part(part, sampling) }
 
   // It's the sum, over all the parts, of each one's chance times its weight, divided by the total.
-  spec common = denominator_for(@index, @parts)
+  spec common = chances.common_denominator(@parts, part => @index.outcomes(part.sampling))
   spec asked = Question { source, position, common }
   claim if succeeds {
     result.equals(
@@ -100,26 +100,6 @@ spec fn Question.sum_over(self, index: Index, parts: [Part], ways: [Sampling]) -
   } else {
     0
   })
-}
-
-// The product of the parts' denominators.
-spec fn denominator_for(index: Index, parts: [Part]) -> Denominator {
-  claim result.value > 0
-  claim every part in parts {
-    if index.outcomes(part.sampling) > 0 { result.value % index.outcomes(part.sampling) == 0 }
-  }
-
-  last = parts.last() else return Denominator { value: 1 }
-  earlier = denominator_for(index, parts[..parts.size - 1]).value
-  size = max(index.outcomes(last.sampling), 1)
-  proof event_spans.multiple_stays_divisible(size, earlier, size)
-  prove every part in parts[..parts.size - 1] {
-    if index.outcomes(part.sampling) > 0 { (earlier * size) % index.outcomes(part.sampling) == 0 }
-  } by {
-    event_spans.multiple_stays_divisible(earlier, size, index.outcomes(part.sampling))
-  }
-
-  Denominator { value: earlier * size }
 }
 
 proof fn next_way_adds_its_parts(
