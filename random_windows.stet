@@ -12,6 +12,7 @@ pub module
 // The claims are about calls that return, so this shows that no size or position can overflow.
 must only panic explicitly
 
+part sampling/starts
 part sampling/catalog
 part sampling/by_start
 part sampling/by_position
@@ -27,7 +28,7 @@ part sampling/short_sources
 import random { Rng }
 import ./core/chance as chances { Denominator, Share, Term }
 import ./core/event_spans { EventSpan, EventSpans }
-import ./core/layout { Layout }
+import ./core/layout { Layout, usable_total }
 import ./core/source as sources
 import ./core/tickets { Tickets }
 
@@ -107,19 +108,18 @@ pub type Index {
   catalog: Catalog,
   targets: Targets,                  // These are the events that have a window around them.
   kind_targets: Map<Text, Targets>,  // A kind is only here if some of them are of that kind.
-  background: Layout,
-  background_starts: Tickets,
+  background: Starts,
 }
   claim @window_size >= 1 and @margin >= 0
-  claim @catalog.window_size == @window_size and (@catalog.clips is not none) == @pad_clips
+  claim @catalog.starts.window_size == @window_size and (@catalog.clips is not none) == @pad_clips
   claim every id: EventId {
     @targets.ids.has(id) == (@catalog.windows_around(id).size() > 0)
   }
   claim are_in_order(@targets.ids)
   claim every event in @targets.windows.given { event.span == @catalog.windows_around(event.id) }
   claim are_split_by_kind(@sources(), @targets.windows.given, @kind_targets)
-  claim @background.is_background_of(@catalog.layout, @margin)
-  claim @background_starts.are_for(@background.stretches, 1 - @window_size)
+  claim @background.window_size == @window_size
+  claim @background.layout.is_background_of(@catalog.starts.layout, @margin)
 
 // Background keeps `margin` positions away from each event, on both sides. With `pad_clips`, an
 // event in a source that's shorter than a window is drawn as that whole source, padded with blanks.
@@ -170,26 +170,17 @@ pub fn Index.new(
 
   catalog = Catalog.new(sources, window_size, pad_clips) else fail :too_many_windows
   reachable = catalog.reachable_events()
-  kind_targets = targets_by_kind(catalog.layout.sources, reachable)
+  kind_targets = targets_by_kind(catalog.starts.layout.sources, reachable)
   targets = Targets.of(reachable)
 
   // Every background start is a legal start, so no margin can make too many of them.
-  background = catalog.layout.background(margin)
-  background_starts = Tickets.of(background.stretches, 1 - window_size) else fail :too_many_windows
-  Index {
-    window_size,
-    margin,
-    pad_clips,
-    catalog,
-    targets,
-    kind_targets,
-    background,
-    background_starts,
-  }
+  background =
+    Starts.of(catalog.starts.layout.background(margin), window_size) else fail :too_many_windows
+  Index { window_size, margin, pad_clips, catalog, targets, kind_targets, background }
 }
 
 // The sources, as they were given.
-pub fn Index.sources(self) -> [Source] { @catalog.layout.sources }
+pub fn Index.sources(self) -> [Source] { @catalog.starts.layout.sources }
 
 // Draws one window. Draws are independent, so a window may come up again.
 pub fn Index.draw(self, sampling: Sampling, edit rng: Rng) -> Window fails NothingToDraw {

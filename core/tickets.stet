@@ -2,8 +2,7 @@
 // stretch has a block of consecutive tickets, so an even choice of ticket is an even choice of
 // window. A mix's parts have blocks of tickets in the same way.
 
-import ./layout { Layout, Stretch, usable_total }
-import ./source { Span }
+import ./layout { Stretch, usable_total }
 
 // The block of the stretch at i runs from bounds[i] up to bounds[i + 1].
 pub type Tickets { pub readonly bounds: List<Int> }
@@ -66,28 +65,6 @@ pub fn Tickets.find(self, ticket: Int) -> (Size, Int) {
 
   block = @bounds.partition_point(bound => bound <= ticket) - 1
   (block, ticket - @bounds[block])
-}
-
-// Counts the tickets before a position, where each block has one for each of its stretch's first
-// positions.
-pub fn Tickets.before(self, layout: Layout, source: Int, position: Int) -> Int {
-  proved require @bounds.size == layout.stretches.size + 1
-  claim 0 <= result <= @count()
-
-  block = layout.seek(source, position)
-  first = @bounds[block]
-  stretch = layout.stretches.get(block) else return first
-  if not stretch.has(source, position) { return first }
-  first + min(position - stretch.span.start, @bounds[block + 1] - first)
-}
-
-// Returns the tickets of a source's positions from `first` to `last`, including both.
-pub fn Tickets.between(self, layout: Layout, source: Int, first: Int, last: Int) -> Span {
-  proved require @bounds.size == layout.stretches.size + 1
-  require first <= last < Int.max_value()
-  claim 0 <= result.start <= result.end <= @count()
-
-  Span { start: @before(layout, source, first), end: @before(layout, source, last + 1) }
 }
 
 pub spec fn Tickets.are_for(self, stretches: [Stretch], extra: Int) -> Bool {

@@ -21,25 +21,15 @@ pub fn Index.starts_around(self, id: EventId) -> Span {
   claim 0 <= result.start <= result.end <= @start_count()
 
   event = find_event(@sources(), id) else return Span { start: 0, end: 0 }
-  @catalog.starts_holding(id.source, event)
+  @catalog.starts.holding(id.source, event)
 }
 
 // Returns the numbers of the windows around an event, which are legal starts or a padded clip's.
 fn Catalog.windows_around(self, id: EventId) -> Span {
   claim 0 <= result.start <= result.end
 
-  event = find_event(@layout.sources, id) else return Span { start: 0, end: 0 }
-  @clip_windows(id.source) else @starts_holding(id.source, event)
-}
-
-// Returns the numbers of the legal starts whose windows hold as much of a span as a window can.
-fn Catalog.starts_holding(self, source: Int, span: Span) -> Span {
-  proved require 0 <= span.start < span.end
-  claim 0 <= result.start <= result.end <= @starts.count()
-
-  ending_together = span.end - @window_size
-  first = min(span.start, ending_together)
-  @starts.between(@layout, source, first, max(span.start, ending_together))
+  event = find_event(@starts.layout.sources, id) else return Span { start: 0, end: 0 }
+  @clip_windows(id.source) else @starts.holding(id.source, event)
 }
 
 // Lists the events that have no window around them, in order. Such an event has unusable positions,
@@ -63,7 +53,8 @@ fn Catalog.reachable_events(self) -> List<EventSpan> {
   claim every event in result { event.span == @windows_around(event.id) }
   claim are_in_order(result.map(event => event.id))
 
-  var events = event_ids(@layout.sources).map(id => EventSpan { id, span: @windows_around(id) })
+  var events =
+    event_ids(@starts.layout.sources).map(id => EventSpan { id, span: @windows_around(id) })
   events.retain(event => event.span.start < event.span.end)
   events
 }
@@ -121,7 +112,7 @@ fn Index.nth_around(self, id: EventId, n: Int) -> Window {
     result.size == @window_size
       and result.pad_before == 0
       and result.pad_after == 0
-      and @starts_before(result.source, result.offset) == @starts_around(id).start + n
+      and @catalog.starts.before(result.source, result.offset) == @starts_around(id).start + n
   }
 
   if @catalog.clip_windows(id.source) is not none {
@@ -191,12 +182,12 @@ pub proof fn no_window_around_is_missed(index: Index, id: EventId, offset: Int) 
   require index.is_clear(id.source, offset, index.window_size)
   require index.is_around(id, id.source, offset)
 
-  spec n = index.starts_before(id.source, offset) - index.starts_around(id).start
+  spec n = index.catalog.starts.before(id.source, offset) - index.starts_around(id).start
   claim 0 <= n < index.catalog.windows_around(id).size()
   claim index.nth_around(id, n).offset == offset
 
   no_start_is_missed(index, id.source, offset)
-  starts_around_are_right(index, id, index.starts_before(id.source, offset))
+  starts_around_are_right(index, id, index.catalog.starts.before(id.source, offset))
 }
 
 proof fn windows_around_exist(index: Index, id: EventId) {

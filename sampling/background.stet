@@ -4,7 +4,7 @@
 
 part of random_windows
 
-pub fn Index.background_count(self) -> Int { @background_starts.count() }
+pub fn Index.background_count(self) -> Int { @background.count() }
 
 // Returns the window at the background start that has this number. They're numbered from 0, by
 // source and then by offset.
@@ -20,16 +20,7 @@ pub fn Index.nth_background(self, n: Int) -> Window {
     background_keeps_its_distance(self, result.source, result.offset, event)
   }
 
-  (block, step) = @background_starts.find(n)
-  stretch = @background.stretches[block]
-  Window { source: stretch.source, offset: stretch.span.start + step, size: @window_size }
-}
-
-// Returns the numbers of the background starts whose windows cover a position.
-fn Index.background_covering(self, source: Int, position: Int) -> Span {
-  require @has_position(source, position)
-
-  @background_starts.between(@background, source, position - (@window_size - 1), position)
+  @background.nth(n)
 }
 
 // `longest` is the source's longest run of usable, unbarred positions, or none if it has none.
@@ -74,7 +65,7 @@ fn Index.background_report_on(self, source: Size) -> BarredSource? {
 
   if @report_on(source) is not none { return none }
   proof background_is_its_layout(self, source)
-  longest = @background.longest_stretch(source)
+  longest = @background.layout.longest_stretch(source)
   if longest is some(span) and span.size() >= @window_size { return none }
   BarredSource { source, longest }
 }
@@ -123,16 +114,16 @@ pub proof fn background_starts_are_distinct(index: Index, m: Int, n: Int) {
 pub proof fn no_background_is_missed(index: Index, source: Int, offset: Int) {
   require index.is_background(source, offset, index.window_size)
 
-  spec n = index.background_starts.before(index.background, source, offset)
+  spec n = index.background.before(source, offset)
   claim 0 <= n < index.background_count()
   claim index.nth_background(n).source == source and index.nth_background(n).offset == offset
 }
 
-// `background_covering` has the windows that cover the position, and no others.
+// `Starts.covering` has the background starts whose windows cover the position, and no others.
 pub proof fn background_covering_is_right(index: Index, source: Int, position: Int, n: Int) {
   require index.has_position(source, position) and 0 <= n < index.background_count()
 
-  claim index.background_covering(source, position).has(n)
+  claim index.background.covering(source, position).has(n)
     == index.nth_background(n).covers(source, position)
 }
 
@@ -158,7 +149,7 @@ proof fn background_is_its_layout(index: Index, source: Int) {
   claim every offset: Int {
     every size: Int {
       index.is_background(source, offset, size)
-        == index.background.sources[source].is_clear(offset, offset + size)
+        == index.background.layout.sources[source].is_clear(offset, offset + size)
     }
   }
 }

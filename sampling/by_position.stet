@@ -20,7 +20,7 @@ pub fn Index.nth_padded(self, n: Int) -> Window {
 
   // The window's last slot is `step` positions into the stretch, or would be if that went on.
   (block, step) = @catalog.padded.find(n)
-  stretch = @catalog.layout.stretches[block]
+  stretch = @catalog.starts.layout.stretches[block]
   first = step - (@window_size - 1)
   last = min(step, stretch.span.size() - 1)
   Window {
@@ -37,8 +37,9 @@ fn Index.padded_covering(self, source: Int, position: Int) -> Span {
   claim 0 <= result.start <= result.end <= @padded_count()
   claim result.size() == if @is_clear(source, position, 1) { @window_size } else { 0 }
 
-  block = @catalog.layout.seek(source, position)
-  if @catalog.layout.stretches.get(block) is some(stretch) and stretch.has(source, position) {
+  block = @catalog.starts.layout.seek(source, position)
+  if @catalog.starts.layout.stretches.get(block) is some(stretch)
+      and stretch.has(source, position) {
     start = @catalog.padded.bounds[block] + (position - stretch.span.start)
     return Span { start, end: start + @window_size }
   }

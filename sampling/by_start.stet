@@ -1,26 +1,17 @@
-// Drawing evenly by start. A start is legal if a whole window from there is usable, and the legal
-// starts are numbered from 0, by source and then by offset.
+// Drawing evenly by start. A start is legal if a whole window from there is usable.
 
 part of random_windows
 
 pub fn Index.start_count(self) -> Int { @catalog.starts.count() }
 
-// Returns the window at the legal start that has this number.
+// Returns the window at the legal start that has this number. They're numbered from 0, by source
+// and then by offset.
 pub fn Index.nth_start(self, n: Int) -> Window {
   require 0 <= n < @start_count()
   claim result.size == @window_size and @is_clear(result.source, result.offset, @window_size)
   claim result.pad_before == 0 and result.pad_after == 0 and result.event is none
 
-  (block, step) = @catalog.starts.find(n)
-  stretch = @catalog.layout.stretches[block]
-  Window { source: stretch.source, offset: stretch.span.start + step, size: @window_size }
-}
-
-// Counts the legal starts in earlier sources, and those before this offset in this one.
-fn Index.starts_before(self, source: Int, offset: Int) -> Int {
-  claim 0 <= result <= @start_count()
-
-  @catalog.starts.before(@catalog.layout, source, offset)
+  @catalog.starts.nth(n)
 }
 
 // No start has two numbers.
@@ -32,12 +23,12 @@ pub proof fn starts_are_distinct(index: Index, m: Int, n: Int) {
   claim a.source < b.source or (a.source == b.source and a.offset < b.offset)
 }
 
-// The starts that `starts_before` counts are the ones that come before that place.
+// The starts that `Starts.before` counts are the ones that come before that place.
 pub proof fn starts_are_counted(index: Index, source: Int, offset: Int, n: Int) {
   require 0 <= n < index.start_count()
 
   spec window = index.nth_start(n)
-  claim (n < index.starts_before(source, offset))
+  claim (n < index.catalog.starts.before(source, offset))
     == (window.source < source or (window.source == source and window.offset < offset))
 }
 
@@ -45,7 +36,7 @@ pub proof fn starts_are_counted(index: Index, source: Int, offset: Int, n: Int) 
 pub proof fn no_start_is_missed(index: Index, source: Int, offset: Int) {
   require index.is_clear(source, offset, index.window_size)
 
-  spec n = index.starts_before(source, offset)
+  spec n = index.catalog.starts.before(source, offset)
   claim 0 <= n < index.start_count()
   claim index.nth_start(n).source == source and index.nth_start(n).offset == offset
 }

@@ -4,15 +4,11 @@
 part of random_windows
 
 type Catalog {
-  window_size: Int,
-  layout: Layout,
-  starts: Tickets,
+  starts: Starts,
   padded: Tickets,
   clips: Tickets? = none,  // If clips are padded, this has a block for each source.
 }
-  claim @window_size >= 1
-  claim @starts.are_for(@layout.stretches, 1 - @window_size)
-  claim @padded.are_for(@layout.stretches, @window_size - 1)
+  claim @padded.are_for(@starts.layout.stretches, @starts.window_size - 1)
   claim if @clips is some(clips) { @are_clip_tickets(clips) }
 
 // Returns none if there are more padded windows than an Int can count.
@@ -20,10 +16,9 @@ fn Catalog.new(take sources: List<Source>, window_size: Int, pad_clips: Bool) ->
   proved require window_size >= 1 and every source in sources { source.is_valid() }
 
   // Every legal start is a padded window too, so either way there are too many of those.
-  layout = Layout.new(sources)
-  starts = try Tickets.of(layout.stretches, 1 - window_size)
-  padded = try Tickets.of(layout.stretches, window_size - 1)
-  var catalog = Catalog { window_size, layout, starts, padded }
+  starts = try Starts.of(Layout.new(sources), window_size)
+  padded = try Tickets.of(starts.layout.stretches, window_size - 1)
+  var catalog = Catalog { starts, padded }
   if pad_clips { catalog.clips = catalog.number_clips() }
   catalog
 }

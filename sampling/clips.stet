@@ -20,8 +20,8 @@ fn split_count(source: Source, window_size: Int) -> Int {
 fn Catalog.number_clips(self) -> Tickets {
   claim @are_clip_tickets(result)
 
-  proof splits_fit(self, @layout.sources.size)
-  Tickets.of_weights(@layout.sources.map(source => split_count(source, @window_size)))
+  proof splits_fit(self, @starts.layout.sources.size)
+  Tickets.of_weights(@starts.layout.sources.map(source => split_count(source, @starts.window_size)))
     else panic("there are no more splits than padded windows")
 }
 
@@ -29,11 +29,11 @@ fn Catalog.number_clips(self) -> Tickets {
 fn Catalog.clip_windows(self, source: Int) -> Span? {
   claim (result is not none)
     == (@clips is not none
-      and @layout.sources.get(source) is some(found)
-      and is_clean_clip(found, @window_size))
+      and @starts.layout.sources.get(source) is some(found)
+      and is_clean_clip(found, @starts.window_size))
   claim if result is some(span) {
     span.start >= @starts.count()
-      and span.end - span.start == @window_size - @layout.sources[source].length + 1
+      and span.end - span.start == @starts.window_size - @starts.layout.sources[source].length + 1
   }
 
   clips = try @clips
@@ -45,10 +45,10 @@ fn Catalog.clip_windows(self, source: Int) -> Span? {
 
 // Whether each source has a ticket for each split, and an Int can number them after the starts.
 spec fn Catalog.are_clip_tickets(self, clips: Tickets) -> Bool {
-  clips.bounds.size == @layout.sources.size + 1
+  clips.bounds.size == @starts.layout.sources.size + 1
     and @starts.count() + clips.count() <= Int.max_value()
-    and every number, source in @layout.sources {
-      clips.bounds[number + 1] - clips.bounds[number] == split_count(source, @window_size)
+    and every number, source in @starts.layout.sources {
+      clips.bounds[number + 1] - clips.bounds[number] == split_count(source, @starts.window_size)
     }
 }
 
@@ -91,17 +91,18 @@ proof fn clips_are_apart(index: Index, earlier: Int, later: Int) {
 // Each of a clip's splits is a padded window that isn't a legal start. So the first sources have
 // no more splits and legal starts than padded windows.
 proof fn splits_fit(catalog: Catalog, count: Int) {
-  require 0 <= count <= catalog.layout.sources.size
+  require 0 <= count <= catalog.starts.layout.sources.size
   decreases count
 
-  spec end = catalog.layout.seek(count, 0)
-  claim catalog.layout.sources[..count].sum(source => split_count(source, catalog.window_size))
-    <= catalog.padded.bounds[end] - catalog.starts.bounds[end]
+  spec end = catalog.starts.layout.seek(count, 0)
+  claim catalog.starts.layout.sources[..count].sum(
+    source => split_count(source, catalog.starts.window_size)
+  ) <= catalog.padded.bounds[end] - catalog.starts.tickets.bounds[end]
 
   if count == 0 {
     padding_adds_up(catalog, 0, end)
   } else {
-    spec first = catalog.layout.seek(count - 1, 0)
+    spec first = catalog.starts.layout.seek(count - 1, 0)
     splits_fit(catalog, count - 1)
     padding_adds_up(catalog, first, end)
     if first < end { padding_adds_up(catalog, first + 1, end) }
@@ -110,10 +111,10 @@ proof fn splits_fit(catalog: Catalog, count: Int) {
 
 // Any run of stretches has at least as many padded windows as legal starts.
 proof fn padding_adds_up(catalog: Catalog, first: Int, end: Int) {
-  require 0 <= first <= end <= catalog.layout.stretches.size
+  require 0 <= first <= end <= catalog.starts.layout.stretches.size
   decreases end - first
   claim catalog.padded.bounds[end] - catalog.padded.bounds[first]
-    >= catalog.starts.bounds[end] - catalog.starts.bounds[first]
+    >= catalog.starts.tickets.bounds[end] - catalog.starts.tickets.bounds[first]
 
   if first < end { padding_adds_up(catalog, first, end - 1) }
 }

@@ -45,7 +45,7 @@ fn Index.coverage(self, sampling: Sampling, source: Int, position: Int) -> Cover
   proved require @has_position(source, position) and not @is_empty(sampling)
 
   (hits, total) = match sampling {
-    :by_start => (@starts_covering(source, position).size(), @start_count())
+    :by_start => (@catalog.starts.covering(source, position).size(), @start_count())
     :by_position => (@padded_covering(source, position).size(), @padded_count())
     :around_event(id) => {
       around = @catalog.windows_around(id)
@@ -54,7 +54,7 @@ fn Index.coverage(self, sampling: Sampling, source: Int, position: Int) -> Cover
     :around_any_event => return :events(@targets.windows, @windows_covering(source, position))
     :around_kind(kind) =>
       return :events(@kind_targets[kind].windows, @windows_covering(source, position))
-    :background => (@background_covering(source, position).size(), @background_count())
+    :background => (@background.covering(source, position).size(), @background_count())
   }
 
   :share(Share { hits, total })
@@ -78,7 +78,7 @@ spec fn Index.hits(self, sampling: Sampling, source: Int, position: Int) -> Int 
 
   covering = @windows_covering(source, position)
   match sampling {
-    :by_start => @starts_covering(source, position).size()
+    :by_start => @catalog.starts.covering(source, position).size()
     :by_position => if @is_clear(source, position, 1) { @window_size } else { 0 }
     :around_event(id) => @catalog.windows_around(id).overlap(covering)
     :around_any_event => @targets.windows.hits(covering)
@@ -87,7 +87,7 @@ spec fn Index.hits(self, sampling: Sampling, source: Int, position: Int) -> Int 
     } else {
       0
     }
-    :background => @background_covering(source, position).size()
+    :background => @background.covering(source, position).size()
   }
 }
 
@@ -114,26 +114,20 @@ fn Index.has_position(self, source: Int, position: Int) -> Bool {
   @sources().get(source) is some(found) and 0 <= position < found.length
 }
 
-// Returns the numbers of the legal starts whose windows cover a position.
-fn Index.starts_covering(self, source: Int, position: Int) -> Span {
-  require @has_position(source, position)
-
-  @catalog.starts.between(@catalog.layout, source, position - (@window_size - 1), position)
-}
-
-// Those starts' windows cover the position, and no others do.
+// `Starts.covering` has the legal starts whose windows cover the position, and no others.
 pub proof fn starts_covering_are_right(index: Index, source: Int, position: Int, n: Int) {
   require index.has_position(source, position) and 0 <= n < index.start_count()
 
-  claim index.starts_covering(source, position).has(n)
+  claim index.catalog.starts.covering(source, position).has(n)
     == index.nth_start(n).covers(source, position)
 }
 
-// The same, among the windows that are drawn around events. Each of a clip's covers all of it.
+// Returns the numbers of the windows that cover a position, among those that are drawn around
+// events. Each of a clip's covers all of it.
 fn Index.windows_covering(self, source: Int, position: Int) -> Span {
   require @has_position(source, position)
 
-  @catalog.clip_windows(source) else @starts_covering(source, position)
+  @catalog.clip_windows(source) else @catalog.starts.covering(source, position)
 }
 
 // Those numbers say which of the windows around an event cover the position.

@@ -40,7 +40,7 @@ fn Index.report_on(self, source: Size) -> ShortSource? {
     @has_room(source)
   }
 
-  longest = @catalog.layout.longest_stretch(source)
+  longest = @catalog.starts.layout.longest_stretch(source)
   if longest is some(span) and span.size() >= @window_size { return none }
   ShortSource { source, longest }
 }
