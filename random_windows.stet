@@ -119,7 +119,7 @@ pub type Index {
   claim every event in @targets.windows.given { event.span == @catalog.windows_around(event.id) }
   claim are_split_by_kind(@sources(), @targets.windows.given, @kind_targets)
   claim @background.window_size == @window_size
-  claim @background.layout.is_background_of(@catalog.starts.layout, @margin)
+  claim @background.layout.is_of(@sources(), @margin)
 
 // Background keeps `margin` positions away from each event, on both sides. With `pad_clips`, an
 // event in a source that's shorter than a window is drawn as that whole source, padded with blanks.
@@ -170,17 +170,17 @@ pub fn Index.new(
 
   catalog = Catalog.new(sources, window_size, pad_clips) else fail :too_many_windows
   reachable = catalog.reachable_events()
-  kind_targets = targets_by_kind(catalog.starts.layout.sources, reachable)
+  kind_targets = targets_by_kind(catalog.sources, reachable)
   targets = Targets.of(reachable)
 
   // Every background start is a legal start, so no margin can make too many of them.
   background =
-    Starts.of(catalog.starts.layout.background(margin), window_size) else fail :too_many_windows
+    Starts.of(Layout.new(catalog.sources, margin), window_size) else fail :too_many_windows
   Index { window_size, margin, pad_clips, catalog, targets, kind_targets, background }
 }
 
 // The sources, as they were given.
-pub fn Index.sources(self) -> [Source] { @catalog.starts.layout.sources }
+pub fn Index.sources(self) -> [Source] { @catalog.sources }
 
 // Draws one window. Draws are independent, so a window may come up again.
 pub fn Index.draw(self, sampling: Sampling, edit rng: Rng) -> Window fails NothingToDraw {

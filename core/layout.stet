@@ -1,46 +1,45 @@
-// The usable stretches of all the sources, in one sorted list.
+// The stretches of all the sources that windows can be cut from, in one sorted list.
 
 import ./source { Source, Span }
 
 pub data Stretch { source: Size, span: Span }
 
-pub type Layout { pub readonly sources: List<Source>, pub readonly stretches: List<Stretch> }
-  claim every source in @sources { source.is_valid() }
-  claim every stretch in @stretches {
-    stretch.source < @sources.size and @sources[stretch.source].is_stretch(stretch.span)
-  }
+pub type Layout { pub readonly stretches: List<Stretch> }
+  claim every stretch in @stretches { 0 <= stretch.span.start < stretch.span.end }
   claim are_in_order(@stretches)
-  claim every number, source in @sources { has_all_of(@stretches, number, source) }
 
-pub fn Layout.new(take sources: List<Source>) -> Layout {
-  proved require every source in sources { source.is_valid() }
-  claim result.sources == old sources
-  claim usable_total(result.stretches) <= (old sources).sum(source => source.length)
-  claim result.stretches.size <= (old sources).sum(source => source.unusable.size + 1)
+// Lays out the usable positions. With a margin, it leaves out those that an event bars, which gives
+// the background.
+pub fn Layout.new(sources: [Source], margin: Int? = none) -> Layout {
+  proved require (margin else 0) >= 0 and every source in sources { source.is_valid() }
+  claim result.is_of(sources, margin)
+  claim usable_total(result.stretches) <= sources.sum(source => source.length)
+  claim if margin is none {
+    result.stretches.size <= sources.sum(source => source.unusable.size + 1)
+  }
 
   var stretches = List<Stretch>()
   for number, source in sources {
     invariant every stretch in stretches {
-      stretch.source < number and sources[stretch.source].is_stretch(stretch.span)
+      stretch.source < number and is_whole_run(sources[stretch.source], stretch.span, margin)
     }
 
     invariant are_in_order(stretches)
     invariant usable_total(stretches) <= sources[..number].sum(each => each.length)
-    invariant stretches.size <= sources[..number].sum(each => each.unusable.size + 1)
+    invariant if margin is none {
+      stretches.size <= sources[..number].sum(each => each.unusable.size + 1)
+    }
 
-    stretches.append(source.stretches().map(span => Stretch { source: number, span }))
+    spans = if margin is some(width) {
+      source.background(width).stretches()
+    } else {
+      source.stretches()
+    }
+
+    stretches.append(spans.map(span => Stretch { source: number, span }))
   }
 
-  Layout { sources, stretches }
-}
-
-// Returns the layout of what's left once each event has barred its positions and a margin.
-pub fn Layout.background(self, margin: Int) -> Layout {
-  proved require margin >= 0
-  claim result.is_background_of(self, margin)
-  claim usable_total(result.stretches) <= @sources.sum(source => source.length)
-
-  Layout.new(@sources.map(source => source.background(margin)))
+  Layout { stretches }
 }
 
 // Returns the place in the list of the stretch that holds a position, or else of the next one.
@@ -51,12 +50,9 @@ pub fn Layout.seek(self, source: Int, position: Int) -> Size {
   @stretches.partition_point(stretch => stretch.is_before(source, position))
 }
 
-// Returns a source's longest usable stretch, which is the first of any that tie, or none if nothing
-// in it is usable.
+// Returns a source's longest stretch, which is the first of any that tie, or none if it has none.
 pub fn Layout.longest_stretch(self, number: Size) -> Span? {
-  require number < @sources.size
-  spec source = @sources[number]
-  claim if result is some(span) { source.is_stretch(span) }
+  claim if result is some(span) { @stretches.has(Stretch { source: number, span }) }
   claim every stretch in @stretches {
     if stretch.source == number { result is some(span) and span.size() >= stretch.span.size() }
   }
@@ -79,9 +75,24 @@ pub fn Stretch.has(self, source: Int, position: Int) -> Bool {
   @source == source and @span.has(position)
 }
 
-pub spec fn Layout.is_background_of(self, whole: Layout, margin: Int) -> Bool {
-  @sources.size == whole.sources.size
-    and every number, source in @sources { source.is_background_of(whole.sources[number], margin) }
+// Whether its stretches are the runs of the sources' open positions, and it has all of them.
+pub spec fn Layout.is_of(self, sources: [Source], margin: Int?) -> Bool {
+  (every stretch in @stretches {
+    stretch.source < sources.size and is_whole_run(sources[stretch.source], stretch.span, margin)
+  }) and every number, source in sources { has_all_of(@stretches, number, source, margin) }
+}
+
+// Whether a position is usable and, if there's a margin, isn't barred.
+spec fn is_open(source: Source, position: Int, margin: Int?) -> Bool {
+  source.is_usable(position) and not (margin is some(width) and source.is_barred(position, width))
+}
+
+// Whether a span is a run of open positions that can't be made longer at either end.
+spec fn is_whole_run(source: Source, span: Span, margin: Int?) -> Bool {
+  0 <= span.start < span.end <= source.length
+    and (every position in span.start..span.end { is_open(source, position, margin) })
+    and not is_open(source, span.start - 1, margin)
+    and not is_open(source, span.end, margin)
 }
 
 pub spec fn usable_total(stretches: [Stretch]) -> Int {
@@ -98,10 +109,10 @@ spec fn are_in_order(stretches: [Stretch]) -> Bool {
   }
 }
 
-// Whether each usable position of a source is in one of the stretches.
-spec fn has_all_of(stretches: [Stretch], number: Int, source: Source) -> Bool {
+// Whether each open position of a source is in one of the stretches.
+spec fn has_all_of(stretches: [Stretch], number: Int, source: Source, margin: Int?) -> Bool {
   every position in 0..source.length {
-    if source.is_usable(position) {
+    if is_open(source, position, margin) {
       any stretch in stretches { stretch.source == number and stretch.span.has(position) }
     }
   }

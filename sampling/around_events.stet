@@ -28,7 +28,7 @@ pub fn Index.starts_around(self, id: EventId) -> Span {
 fn Catalog.windows_around(self, id: EventId) -> Span {
   claim 0 <= result.start <= result.end
 
-  event = find_event(@starts.layout.sources, id) else return Span { start: 0, end: 0 }
+  event = find_event(@sources, id) else return Span { start: 0, end: 0 }
   @clip_windows(id.source) else @starts.holding(id.source, event)
 }
 
@@ -53,8 +53,7 @@ fn Catalog.reachable_events(self) -> List<EventSpan> {
   claim every event in result { event.span == @windows_around(event.id) }
   claim are_in_order(result.map(event => event.id))
 
-  var events =
-    event_ids(@starts.layout.sources).map(id => EventSpan { id, span: @windows_around(id) })
+  var events = event_ids(@sources).map(id => EventSpan { id, span: @windows_around(id) })
   events.retain(event => event.span.start < event.span.end)
   events
 }

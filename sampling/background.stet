@@ -1,6 +1,5 @@
 // Drawing background, which is what's usable and clear of every event and its margin. It has its
-// own layout, in which the barred positions are unusable, and its starts are that layout's legal
-// starts.
+// own layout, which leaves out the barred positions, and its own starts in that layout.
 
 part of random_windows
 
@@ -64,7 +63,6 @@ fn Index.background_report_on(self, source: Size) -> BarredSource? {
   }
 
   if @report_on(source) is not none { return none }
-  proof background_is_its_layout(self, source)
   longest = @background.layout.longest_stretch(source)
   if longest is some(span) and span.size() >= @window_size { return none }
   BarredSource { source, longest }
@@ -141,16 +139,6 @@ proof fn background_exists(index: Index) {
 
   if index.background_count() > 0 {
     prove index.has_background_run(index.nth_background(0).source, index.window_size)
-  }
-}
-
-proof fn background_is_its_layout(index: Index, source: Int) {
-  require 0 <= source < index.sources().size
-  claim every offset: Int {
-    every size: Int {
-      index.is_background(source, offset, size)
-        == index.background.layout.sources[source].is_clear(offset, offset + size)
-    }
   }
 }
 

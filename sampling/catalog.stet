@@ -4,10 +4,13 @@
 part of random_windows
 
 type Catalog {
+  sources: List<Source>,
   starts: Starts,
   padded: Tickets,
   clips: Tickets? = none,  // If clips are padded, this has a block for each source.
 }
+  claim every source in @sources { source.is_valid() }
+  claim @starts.layout.is_of(@sources, margin: none)
   claim @padded.are_for(@starts.layout.stretches, @starts.window_size - 1)
   claim if @clips is some(clips) { @are_clip_tickets(clips) }
 
@@ -18,7 +21,7 @@ fn Catalog.new(take sources: List<Source>, window_size: Int, pad_clips: Bool) ->
   // Every legal start is a padded window too, so either way there are too many of those.
   starts = try Starts.of(Layout.new(sources), window_size)
   padded = try Tickets.of(starts.layout.stretches, window_size - 1)
-  var catalog = Catalog { starts, padded }
+  var catalog = Catalog { sources, starts, padded }
   if pad_clips { catalog.clips = catalog.number_clips() }
   catalog
 }

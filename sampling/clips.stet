@@ -20,8 +20,8 @@ fn split_count(source: Source, window_size: Int) -> Int {
 fn Catalog.number_clips(self) -> Tickets {
   claim @are_clip_tickets(result)
 
-  proof splits_fit(self, @starts.layout.sources.size)
-  Tickets.of_weights(@starts.layout.sources.map(source => split_count(source, @starts.window_size)))
+  proof splits_fit(self, @sources.size)
+  Tickets.of_weights(@sources.map(source => split_count(source, @starts.window_size)))
     else panic("there are no more splits than padded windows")
 }
 
@@ -29,11 +29,11 @@ fn Catalog.number_clips(self) -> Tickets {
 fn Catalog.clip_windows(self, source: Int) -> Span? {
   claim (result is not none)
     == (@clips is not none
-      and @starts.layout.sources.get(source) is some(found)
+      and @sources.get(source) is some(found)
       and is_clean_clip(found, @starts.window_size))
   claim if result is some(span) {
     span.start >= @starts.count()
-      and span.end - span.start == @starts.window_size - @starts.layout.sources[source].length + 1
+      and span.end - span.start == @starts.window_size - @sources[source].length + 1
   }
 
   clips = try @clips
@@ -45,9 +45,9 @@ fn Catalog.clip_windows(self, source: Int) -> Span? {
 
 // Whether each source has a ticket for each split, and an Int can number them after the starts.
 spec fn Catalog.are_clip_tickets(self, clips: Tickets) -> Bool {
-  clips.bounds.size == @starts.layout.sources.size + 1
+  clips.bounds.size == @sources.size + 1
     and @starts.count() + clips.count() <= Int.max_value()
-    and every number, source in @starts.layout.sources {
+    and every number, source in @sources {
       clips.bounds[number + 1] - clips.bounds[number] == split_count(source, @starts.window_size)
     }
 }
@@ -91,13 +91,12 @@ proof fn clips_are_apart(index: Index, earlier: Int, later: Int) {
 // Each of a clip's splits is a padded window that isn't a legal start. So the first sources have
 // no more splits and legal starts than padded windows.
 proof fn splits_fit(catalog: Catalog, count: Int) {
-  require 0 <= count <= catalog.starts.layout.sources.size
+  require 0 <= count <= catalog.sources.size
   decreases count
 
   spec end = catalog.starts.layout.seek(count, 0)
-  claim catalog.starts.layout.sources[..count].sum(
-    source => split_count(source, catalog.starts.window_size)
-  ) <= catalog.padded.bounds[end] - catalog.starts.tickets.bounds[end]
+  claim catalog.sources[..count].sum(source => split_count(source, catalog.starts.window_size))
+    <= catalog.padded.bounds[end] - catalog.starts.tickets.bounds[end]
 
   if count == 0 {
     padding_adds_up(catalog, 0, end)
