@@ -23,12 +23,12 @@ part sampling/clips
 part sampling/coverage
 part sampling/mix
 part sampling/mix_coverage
-part sampling/short_sources
+part sampling/source_reports
 
 import random { Rng }
 import ./core/chance as chances { Denominator, Share, Term }
 import ./core/event_spans { EventSpan, EventSpans }
-import ./core/layout { Layout, usable_total }
+import ./core/layout { Layout, is_longest_run, longest_stretch_is_right, usable_total }
 import ./core/source as sources
 import ./core/tickets { Tickets }
 
@@ -276,6 +276,7 @@ pub fn Index.is_empty(self, sampling: Sampling) -> Bool {
   }
 
   proof starts_exist(self)
+  proof padded_windows_exist(self)
   proof background_exists(self)
   if sampling is :around_kind(kind) {
     proof kind_targets_are_right(self, kind)

@@ -87,10 +87,25 @@ spec fn is_open(source: Source, position: Int, margin: Int?) -> Bool {
   source.is_usable(position) and not (margin is some(width) and source.is_barred(position, width))
 }
 
+spec fn is_run(source: Source, offset: Int, size: Int, margin: Int?) -> Bool {
+  every position in offset..offset + size { is_open(source, position, margin) }
+}
+
+// Whether the span is all open, and no run is longer, or as long and earlier. If there's no span,
+// no position is open.
+pub spec fn is_longest_run(source: Source, longest: Span?, margin: Int?) -> Bool {
+  span = longest else return not any offset: Int { is_run(source, offset, 1, margin) }
+  size = span.end - span.start
+  size > 0
+    and is_run(source, span.start, size, margin)
+    and not (any offset: Int { is_run(source, offset, size + 1, margin) })
+    and every offset in 0..span.start { not is_run(source, offset, size, margin) }
+}
+
 // Whether a span is a run of open positions that can't be made longer at either end.
 spec fn is_whole_run(source: Source, span: Span, margin: Int?) -> Bool {
   0 <= span.start < span.end <= source.length
-    and (every position in span.start..span.end { is_open(source, position, margin) })
+    and is_run(source, span.start, span.end - span.start, margin)
     and not is_open(source, span.start - 1, margin)
     and not is_open(source, span.end, margin)
 }
@@ -116,4 +131,43 @@ spec fn has_all_of(stretches: [Stretch], number: Int, source: Source, margin: In
       any stretch in stretches { stretch.source == number and stretch.span.has(position) }
     }
   }
+}
+
+pub proof fn longest_stretch_is_right(
+  layout: Layout,
+  sources: [Source],
+  margin: Int?,
+  number: Int,
+) {
+  require layout.is_of(sources, margin) and 0 <= number < sources.size
+  claim is_longest_run(sources[number], layout.longest_stretch(number), margin)
+
+  prove every offset: Int {
+    every size: Int {
+      if size > 0 and is_run(sources[number], offset, size, margin) {
+        layout.longest_stretch(number) is some(span)
+          and size <= span.size()
+          and (size < span.size() or span.start <= offset)
+      }
+    }
+  } by {
+    run_is_in_a_stretch(layout, sources, margin, number, offset, size)
+  }
+}
+
+proof fn run_is_in_a_stretch(
+  layout: Layout,
+  sources: [Source],
+  margin: Int?,
+  number: Int,
+  offset: Int,
+  size: Int,
+) {
+  require layout.is_of(sources, margin) and 0 <= number < sources.size
+  require size > 0 and is_run(sources[number], offset, size, margin)
+  claim any stretch in layout.stretches {
+    stretch.source == number and stretch.span.start <= offset and offset + size <= stretch.span.end
+  }
+
+  prove is_open(sources[number], offset, margin)
 }

@@ -22,52 +22,6 @@ pub fn Index.nth_background(self, n: Int) -> Window {
   @background.nth(n)
 }
 
-// `longest` is the source's longest run of usable, unbarred positions, or none if it has none.
-pub data BarredSource { source: Int, longest: Span? }
-
-BarredSource is Shown {
-  fn text(self) -> Text {
-    longest = @longest else return "source {@source} has nothing usable away from its events"
-    "source {@source} has no room for a background window: its longest run away from events is {longest}"
-  }
-}
-
-// Lists the sources that have a legal start but no background start, in order.
-pub fn Index.sources_without_background(self) -> List<BarredSource> {
-  claim never panics
-  claim every barred in result { @is_true_background_report(barred) }
-  claim every source in 0..@sources().size {
-    if @lacks_background(source) {
-      any barred in result { barred.source == source }
-    }
-  }
-
-  claim every j in 0..result.size {
-    every i in 0..j { result[i].source < result[j].source }
-  }
-
-  var found = List<BarredSource>()
-  for source in 0..@sources().size {
-    if @background_report_on(source) is some(barred) { found.push(barred) }
-  }
-
-  found
-}
-
-fn Index.background_report_on(self, source: Size) -> BarredSource? {
-  require source < @sources().size
-  claim if result is some(barred) {
-    barred.source == source and @is_true_background_report(barred)
-  } else {
-    not @lacks_background(source)
-  }
-
-  if @report_on(source) is not none { return none }
-  longest = @background.layout.longest_stretch(source)
-  if longest is some(span) and span.size() >= @window_size { return none }
-  BarredSource { source, longest }
-}
-
 // Whether `size` positions from `offset` on are all inside one source, usable and unbarred.
 pub spec fn Index.is_background(self, source: Int, offset: Int, size: Int) -> Bool {
   @is_clear(source, offset, size) and every position in offset..offset + size {
@@ -77,26 +31,6 @@ pub spec fn Index.is_background(self, source: Int, offset: Int, size: Int) -> Bo
 
 pub spec fn Index.has_background_run(self, source: Int, size: Int) -> Bool {
   any offset: Int { @is_background(source, offset, size) }
-}
-
-pub spec fn Index.lacks_background(self, source: Int) -> Bool {
-  @has_room(source) and not @has_background_run(source, @window_size)
-}
-
-// The source lacks background, the run is usable and unbarred, and none is longer, or as long and
-// earlier.
-pub spec fn Index.is_true_background_report(self, barred: BarredSource) -> Bool {
-  @lacks_background(barred.source)
-    and if barred.longest is some(span) {
-      span.start < span.end
-        and @is_background(barred.source, span.start, span.end - span.start)
-        and not @has_background_run(barred.source, span.end - span.start + 1)
-        and every offset in 0..span.start {
-          not @is_background(barred.source, offset, span.end - span.start)
-        }
-    } else {
-      not @has_background_run(barred.source, 1)
-    }
 }
 
 // No background start has two numbers.

@@ -58,3 +58,13 @@ pub proof fn padding_covers_evenly(index: Index, source: Int, position: Int, n: 
     window.pad_before + position - window.offset == covering.end - 1 - n
   }
 }
+
+proof fn padded_windows_exist(index: Index) {
+  claim (index.padded_count() > 0)
+    == any source in 0..index.sources().size { index.has_run(source, 1) }
+
+  if index.padded_count() > 0 {
+    spec window = index.nth_padded(0)
+    prove index.is_clear(window.source, window.offset, 1)
+  }
+}
