@@ -2,6 +2,7 @@
 
 import random
 import random_windows { Chance, Index, Part, Sampling, Source, Span, Window }
+import ./timing { best_time, check_not_slowed, timed }
 
 const source_count = 100_000
 const hour = 3600 * 48_000
@@ -34,21 +35,30 @@ fn is_safe(source: Source, window: Window) -> Bool {
     and source.unusable.all(bad => bad.end <= window.offset or end <= bad.start)
 }
 
+fn check_reports(index: Index) {
+  if index.short_sources().size != source_count / 100 { panic("the short sources are miscounted") }
+  if index.unreachable_events().is_empty() { panic("some events should be in dropouts") }
+  if index.kinds().size != kind_count { panic("the kinds are miscounted") }
+  if not index.sources_without_background().is_empty() { panic("every long source has background") }
+}
+
 fn check_draws(index: Index, name: Str, sampling: Sampling) {
-  var rng = random.new(2), started = Clock.monotonic()
-  windows = List.filled_by(1_000_000, _ => index.draw(sampling, edit rng))
-  log_time("a million draws {name}", started)
+  var rng = random.new(2)
+  windows = timed(
+    "a million draws {name}",
+    () => List.filled_by(1_000_000, _ => index.draw(sampling, edit rng)),
+  )
+
   if not windows.all(window => is_safe(index.sources()[window.source], window)) {
     panic("a window is unsafe")
   }
 
-  started = Clock.monotonic()
-  for window in windows[..100_000] {
-    chance = index.chance(sampling, window.source, window.offset)
-    if chance.numerator.is_zero() { panic("a position was drawn that has no chance") }
-  }
-
-  log_time("100,000 chances {name}", started)
+  timed("100,000 chances {name}", () => {
+    for window in windows[..100_000] {
+      chance = index.chance(sampling, window.source, window.offset)
+      if chance.numerator.is_zero() { panic("a position was drawn that has no chance") }
+    }
+  })
 }
 
 // Half of this mix is background, and the rest is shared evenly by this many kinds.
@@ -83,19 +93,22 @@ fn check_labels(index: Index) {
 fn check_mix_speed(index: Index) {
   var rng = random.new(2)
   windows = List.filled_by(1000, _ => index.draw(:around_any_event, edit rng))
-  plain_draws = best_time(_ => { _ = index.draw(:around_any_event, edit rng) })
-  plain_chances = best_time(k => {
+  plain_draws = best_time("a plain draw", _ => { _ = index.draw(:around_any_event, edit rng) })
+  plain_chances = best_time("two plain chances", k => {
     _ = index.chance(:around_any_event, windows[k].source, windows[k].offset)
     _ = index.chance(:by_start, windows[k].source, windows[k].offset)
   })
 
-  Log.line("no mix, 1,000 draws: {plain_draws.micros()} us, chances: {plain_chances.micros()} us")
   for kinds in [2, 7, kind_count] {
     mix = index.mix(balanced(kinds))
-    draws = best_time(_ => { _ = mix.draw(edit rng) })
-    chances = best_time(k => { _ = mix.chance(windows[k].source, windows[k].offset) })
-    Log.line("{kinds} kinds, 1,000 draws: {draws.micros()} us, chances: {chances.micros()} us")
-    if draws > plain_draws * 10 or chances > plain_chances * 10 { panic("a mix is slow") }
+    draws = best_time("a draw of {kinds} kinds", _ => { _ = mix.draw(edit rng) })
+    check_not_slowed(draws, plain_draws)
+
+    chances = best_time("a chance of {kinds} kinds", k => {
+      _ = mix.chance(windows[k].source, windows[k].offset)
+    })
+
+    check_not_slowed(chances, plain_chances)
   }
 }
 
@@ -107,18 +120,16 @@ fn check_other_kinds() {
     kinds: List.filled_by(20, k => some("kind {k}")),
   }
 
-  alone = time_mix_chances(source)
+  alone = time_mix_chances("a mix's chance", source)
   source.events.grow_by(1_000_000, Span.at(0))
   source.kinds.grow_by(1_000_000, "rain")
-  among = time_mix_chances(source)
-  Log.line("1,000 mixed chances: {alone.micros()} us, and among other kinds {among.micros()} us")
-  if among > alone * 10 { panic("other kinds' events slow a mix's chance") }
+  check_not_slowed(time_mix_chances("the same among other kinds", source), alone)
 }
 
-fn time_mix_chances(source: Source) -> Duration {
+fn time_mix_chances(what: Str, source: Source) -> Duration {
   index = Index.new([source], window_size)
   mix = index.mix(balanced(20))
-  best_time(k => { _ = mix.chance(0, k) })
+  best_time(what, k => { _ = mix.chance(0, k) })
 }
 
 // A library of a million clips has one call in each, and a mix of all its kinds stays quick.
@@ -129,9 +140,11 @@ fn check_clips() {
     Source { length, events: [Span.at(rng.below(length))], kinds: ["kind {number % kind_count}"] }
   })
 
-  started = Clock.monotonic()
-  index = Index.new(clips + [Source { length: hour }], window_size, pad_clips: true)
-  log_time("indexing a million clips", started)
+  index = timed(
+    "indexing a million clips",
+    () => Index.new(clips + [Source { length: hour }], window_size, pad_clips: true),
+  )
+
   if not index.unreachable_events().is_empty() { panic("a clip's event has no window") }
 
   check_draws(index, "around clips", :around_any_event)
@@ -143,9 +156,8 @@ fn check_clips() {
 fn check_crowded_edge() {
   events = List.filled_by(window_size, position => Span.at(position))
   index = Index.new([Source { length: hour, events }], window_size)
-  started = Clock.monotonic()
-  chance = index.chance(:around_any_event, 0, 0)
-  log_time("one chance under {window_size} events", started)
+  chance =
+    timed("one chance under {window_size} events", () => index.chance(:around_any_event, 0, 0))
 
   expected = List.filled_by(window_size, k => 1.0 / F64(k + 1)).sum() / F64(window_size)
   if (chance.to_float() / expected - 1.0).abs() > 1e-9 { panic("the crowded chance is wrong") }
@@ -156,12 +168,9 @@ fn check_long_event() {
   count = 1_000_000
   length = 2 * window_size * count
   var events = List.filled_by(count, k => Span.at(2 * window_size * k))
-  without = time_chances(Source { length, events })
+  without = time_chances("a chance among a million events", Source { length, events })
   events.push(Span { start: 0, end: length })
-  under = time_chances(Source { length, events })
-
-  Log.line("1,000 chances: {without.micros()} us, and under a long event {under.micros()} us")
-  if under > without * 10 { panic("a long event slows the chances under it") }
+  check_not_slowed(time_chances("the same under a long event", Source { length, events }), without)
 }
 
 // These events lie between two of the positions that are asked about, so they add no shares,
@@ -170,7 +179,7 @@ fn check_far_events() {
   count = 1_000_000
   gap = 10 * window_size * count
   whole = Span { start: 0, end: 1000 * gap }
-  alone = time_chances(Source { length: whole.end, events: [whole] })
+  alone = time_chances("a chance under one event", Source { length: whole.end, events: [whole] })
 
   var rng = random.new(3)
   first = 500 * gap + 2 * window_size
@@ -186,49 +195,23 @@ fn check_far_events() {
       Span { start: first + start, end: first + start + size }
     })
 
-    among = time_chances(Source { length: whole.end, events: events + [whole] })
-    Log.line("1,000 chances: {alone.micros()} us, and among far events {among.micros()} us")
-    if among > alone * 10 { panic("far events slow a chance") }
+    source = Source { length: whole.end, events: events + [whole] }
+    check_not_slowed(time_chances("the same among far events", source), alone)
   }
 }
 
-fn time_chances(source: Source) -> Duration {
+fn time_chances(what: Str, source: Source) -> Duration {
   index = Index.new([source], window_size)
-  best_time(k => {
+  best_time(what, k => {
     chance = index.chance(:around_any_event, 0, source.length / 1000 * k)
     if chance.numerator.is_zero() { panic("an event has no chance") }
   })
 }
 
-// Times 1,000 steps. It takes the best of several runs, so that a busy machine doesn't count.
-fn best_time<E>(step: fn(Int) fails E) -> Duration {
-  var best = 24h
-  for _ in 0..9 {
-    started = Clock.monotonic()
-    for k in 0..1000 { step(k) }
-    best = min(best, Clock.monotonic() - started)
-  }
-
-  best
-}
-
-fn log_time(what: Str, started: MonotonicTime) {
-  Log.line("{what}: {(Clock.monotonic() - started).ms()} ms")
-}
-
 fn main() {
   sources = archive()
-  var started = Clock.monotonic()
-  index = Index.new(sources, window_size, margin)
-  log_time("indexing", started)
-
-  started = Clock.monotonic()
-  if index.short_sources().size != source_count / 100 { panic("the short sources are miscounted") }
-  if index.unreachable_events().is_empty() { panic("some events should be in dropouts") }
-  if index.kinds().size != kind_count { panic("the kinds are miscounted") }
-  if not index.sources_without_background().is_empty() { panic("every long source has background") }
-  log_time("the reports", started)
-
+  index = timed("indexing", () => Index.new(sources, window_size, margin))
+  timed("the reports", () => check_reports(index))
   check_draws(index, "by start", :by_start)
   check_draws(index, "by position", :by_position)
   check_draws(index, "around events", :around_any_event)

@@ -2,6 +2,7 @@
 // a day long, its windows are an hour, and all the events are in its first hour.
 
 import random_windows { Chance, Index, Part, Source, Span }
+import /test/timing
 
 const event_count = 192_000
 const hour_of_nanoseconds = 3_600_000_000_000
@@ -19,13 +20,8 @@ fn busy_log(hour: Int, kinds: [Text]) -> Index {
   Index.new([source], hour)
 }
 
-fn timed<E>(what: Str, ask: fn() -> Chance fails E) -> Chance {
-  started = Clock.monotonic()
-  chance = ask()
-  took = Clock.monotonic() - started
-  Log.line("{what}: {took.ms()} ms")
-  if took > time_limit { panic("a chance is slow") }
-  chance
+fn in_time<E>(what: Str, ask: fn() -> Chance fails E) -> Chance {
+  timing.timed(what, ask, time_limit)
 }
 
 // `about` is in millionths, rounded to ten digits.
@@ -38,7 +34,7 @@ fn check_mixes(any_event: Chance) {
   kinds = List.filled_by(400, k => "kind {k}")
   many = busy_log(hour_of_nanoseconds, kinds)
   even = many.mix(kinds.map(kind => Part { sampling: :around_kind(kind), weight: 1 }))
-  if timed("400 kinds", () => even.chance(0, 0)) != any_event { panic("400 kinds differ") }
+  if in_time("400 kinds", () => even.chance(0, 0)) != any_event { panic("400 kinds differ") }
 
   two = busy_log(hour_of_nanoseconds, ["owl", "frog"])
   balanced = two.mix([
@@ -48,7 +44,7 @@ fn check_mixes(any_event: Chance) {
   ])
 
   // The numerator is odd, so halving doubles the denominator.
-  half = timed("owls, frogs and background", () => balanced.chance(0, 0))
+  half = in_time("owls, frogs and background", () => balanced.chance(0, 0))
   if half.numerator != any_event.numerator or half.denominator != any_event.denominator.shl(1) {
     panic("half background doesn't halve the chance")
   }
@@ -58,20 +54,24 @@ fn check_mixes(any_event: Chance) {
     Part { sampling: :around_kind("frog"), weight: 3 },
   ])
 
-  check_value(timed("any event and frogs", () => more_frogs.chance(0, 0)), "1.302087017", 1_581_552)
+  check_value(
+    in_time("any event and frogs", () => more_frogs.chance(0, 0)),
+    "1.302087017",
+    1_581_552,
+  )
 }
 
 fn main() {
   owls = busy_log(hour_of_nanoseconds, ["owl"])
-  any_event = timed("any event", () => owls.chance(:around_any_event, 0, 0))
+  any_event = in_time("any event", () => owls.chance(:around_any_event, 0, 0))
   check_value(any_event, "5.208336873", 1_581_555)
-  if timed("owls", () => owls.chance(:around_kind("owl"), 0, 0)) != any_event {
+  if in_time("owls", () => owls.chance(:around_kind("owl"), 0, 0)) != any_event {
     panic("the only kind differs from any event")
   }
 
   sound = busy_log(hour_of_samples, ["owl"])
   check_value(
-    timed("in samples", () => sound.chance(:around_any_event, 0, 0)),
+    in_time("in samples", () => sound.chance(:around_any_event, 0, 0)),
     "5.282063874",
     752_371,
   )

@@ -3,6 +3,7 @@
 
 import random { Rng }
 import random_windows { Chance, EventId, Index, Part, Sampling, Source, Span }
+import /test/timing { timed }
 
 // For this many events, work that's nearly linear takes about a quarter of the limit. One `Nat.gcd`
 // of the whole fraction takes about twice the limit.
@@ -47,21 +48,19 @@ fn check(crowd: Crowd, question: Question, edit rng: Rng) {
   parts = ways_for(question, kinds).map(sampling => Part { sampling, weight: rng.between(1, 1000) })
   mix = index.mix(parts)
 
-  started = Clock.monotonic()
-  chance: Chance = if parts is [only] {
-    index.chance(only.sampling, 0, position)
-  } else {
-    mix.chance(0, position)
-  }
-
-  took = Clock.monotonic() - started
-  Log.line("{crowd}, {question}, {parts.size} parts, windows of {size}: {took.ms()} ms")
+  chance: Chance = timed(
+    "{crowd}, {question}, {parts.size} parts, windows of {size}",
+    () => if parts is [only] {
+      index.chance(only.sampling, 0, position)
+    } else {
+      mix.chance(0, position)
+    },
+    time_limit,
+  )
 
   if chance.denominator.bit_length() < 16 * event_count {
     panic("the sum is too easy to be a test")
   }
-
-  if took > time_limit { panic("a chance is slow") }
 }
 
 fn main() {
