@@ -98,12 +98,17 @@ fn check_chances(index: Index, sampling: Sampling, groups: [List<Window>]) {
 }
 
 // Each position is covered about as often as the package says.
-fn check_coverage(index: Index, sampling: Sampling, draws: [Window]) {
-  for number, source in index.sources() {
+fn check_coverage<E>(
+  what: Str,
+  sources: [Source],
+  draws: [Window],
+  chance_of: fn(Int, Int) -> Chance fails E,
+) {
+  for number, source in sources {
     for position, seen in sweep.coverage(draws, number, source.length) {
-      chance = index.chance(sampling, number, position).to_float()
+      chance = chance_of(number, position).to_float()
       if not is_plausible(seen, chance) {
-        stop("{sampling}: {number}/{position} was covered {seen} times, with chance {chance}")
+        stop("{what}: {number}/{position} was covered {seen} times, with chance {chance}")
       }
     }
   }
@@ -127,14 +132,12 @@ fn check_mix(index: Index, edit rng: random.Rng) {
   }
 
   windows = draws.map(drawn => drawn.window)
-  for number, source in index.sources() {
-    for position, seen in sweep.coverage(windows, number, source.length) {
-      chance = mix.chance(number, position).to_float()
-      if not is_plausible(seen, chance) {
-        stop("mix: {number}/{position} was covered {seen} times, with chance {chance}")
-      }
-    }
-  }
+  check_coverage(
+    "mix",
+    index.sources(),
+    windows,
+    (source, position) => mix.chance(source, position),
+  )
 }
 
 // By Bernstein's inequality, fewer than one fair count in 10^10 is further than this from its mean.
@@ -210,7 +213,12 @@ fn check_index(index: Index, edit rng: random.Rng) {
     check_chances(index, sampling, groups)
 
     draws = List.filled_by(draw_count, _ => index.draw(sampling, edit rng))
-    check_coverage(index, sampling, draws)
+    check_coverage(
+      "{sampling}",
+      index.sources(),
+      draws,
+      (source, position) => index.chance(sampling, source, position),
+    )
     check_evenness(sampling, groups, draws)
   }
 

@@ -1,5 +1,6 @@
 import random
 import random_windows { EventId, Index, NothingToDraw, Source, Span, Window }
+import ./helpers { draws, evenly, expect_counts }
 import ./model { Sketch, WindowSize, span }
 
 const first_event = EventId { source: 0, event: 0 }
@@ -57,15 +58,14 @@ test "the windows around each event are the model's" (sketches: List<Sketch>, si
 
 test "an event with one window is drawn as often as an event with four" {
   index = index_with([Span.at(0), Span.at(10), Span.at(5)])
-  var rng = random.new(1), counts = Map<(Int?, Int), Int>()
-  for _ in 0..8000 {
-    window = index.draw(:around_any_event, edit rng)
-    counts.increment((window.event, window.offset))
-  }
+  only = [Window { source: 0, offset: 0, size: 4, event: 0 }]
+  four = [2, 3, 4, 5].map(offset => Window { source: 0, offset, size: 4, event: 2 })
 
   // The counts' standard deviations are 45 and 30.
-  expect counts.size == 5 and 3830 < (counts.get((0, 0)) else 0) < 4170
-  expect [2, 3, 4, 5].all(offset => 890 < (counts.get((2, offset)) else 0) < 1110)
+  expect_counts(
+    draws(index, :around_any_event, 8000),
+    evenly(only, 4000, tolerance: 170) + evenly(four, 1000, tolerance: 110),
+  )
 }
 
 test "events with no window are reported, and never drawn" {

@@ -1,5 +1,6 @@
 import random
-import random_windows { Chance, Index, KindCount, NothingToDraw, Source, Span }
+import random_windows { Chance, Index, KindCount, NothingToDraw, Source, Span, Window }
+import ./helpers { draws, evenly, expect_counts }
 import ./model { Sketch, WindowSize }
 import ./survey
 
@@ -15,15 +16,14 @@ expect "{survey.index().kinds()[1]}" == "\"bat\": 1 event, 0 with a window"
 
 test "an owl with one window is drawn as often as an owl with three" {
   index = survey.index(margin: each(0, Int.max_value()))
-  var rng = random.new(1), counts = Map<(Int, Int?, Int), Int>()
-  for _ in 0..6000 {
-    window = index.draw(:around_kind("owl"), edit rng)
-    counts.increment((window.source, window.event, window.offset))
-  }
+  only = [Window { source: 0, offset: 26, size: 4, event: 3 }]
+  three = [3, 4, 5].map(offset => Window { source: 0, offset, size: 4, event: 0 })
 
   // The counts' standard deviations are 39 and 29.
-  expect counts.size == 4 and 2850 < (counts.get((0, 3, 26)) else 0) < 3150
-  expect [3, 4, 5].all(offset => 890 < (counts.get((0, 0, offset)) else 0) < 1110)
+  expect_counts(
+    draws(index, :around_kind("owl"), 6000),
+    evenly(only, 3000, tolerance: 150) + evenly(three, 1000, tolerance: 110),
+  )
 }
 
 test "a kind's chance is the mean of its own events' chances" {
@@ -64,13 +64,10 @@ test "the kinds and their windows are the model's" (sketches: List<Sketch>, size
   index = Index.new(sources, size, pad_clips: pad_clips)
   expect index.kinds() == model.kind_counts(sources, size, pad_clips)
 
-  var rng = random.new(1)
   for kind in model.kinds {
     expected = model.outcomes(sources, size, :around_kind(kind), pad_clips: pad_clips)
       .flat_map(group => group)
     expect index.is_empty(:around_kind(kind)) == expected.is_empty()
-    for _ in expected {
-      expect expected.has(index.draw(:around_kind(kind), edit rng))
-    }
+    for window in draws(index, :around_kind(kind), expected.size) { expect expected.has(window) }
   }
 }

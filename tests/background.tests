@@ -3,6 +3,7 @@ import random_windows {
   BarredSource, Chance, Index, NothingToDraw, ShortSource, Source, Span, Window,
 }
 import /test/sweep
+import ./helpers { draws, evenly, expect_counts, expect_same_draws }
 import ./model { Margin, Sketch, WindowSize, span }
 import ./survey
 
@@ -58,12 +59,12 @@ test "a margin stops at the end of its source" {
 
 test "each background start is drawn about as often as the others" {
   index = survey.index()
-  var rng = random.new(1), counts = Map<Window, Int>()
-  for _ in 0..10_000 { counts.increment(index.draw(:background, edit rng)) }
 
   // Each count's standard deviation is 30.
-  expect counts.size == 10
-    and all_background(index).all(window => 880 < (counts.get(window) else 0) < 1120)
+  expect_counts(
+    draws(index, :background, 10_000),
+    evenly(all_background(index), 1000, tolerance: 120),
+  )
 }
 
 test "the background and its report are the model's" (
@@ -83,14 +84,5 @@ test "the margin affects nothing but background" (sketches: List<Sketch>, size: 
   index = Index.new(sources, size, margin: each(2, Int.max_value()))
   expect index.kinds() == plain.kinds() and index.short_sources() == plain.short_sources()
   expect index.unreachable_events() == plain.unreachable_events()
-
-  var rng = random.new(1), plain_rng = random.new(1)
-  for sampling in sweep.samplings(sources).filter(way => way is not :background) {
-    expect index.is_empty(sampling) == plain.is_empty(sampling)
-    if index.is_empty(sampling) { continue }
-    window = index.draw(sampling, edit rng)
-    expect window == plain.draw(sampling, edit plain_rng)
-    expect index.chance(sampling, window.source, window.offset)
-      == plain.chance(sampling, window.source, window.offset)
-  }
+  expect_same_draws(index, plain, sweep.samplings(sources).filter(way => way is not :background))
 }

@@ -1,5 +1,7 @@
 import random
 import random_windows { Index, NothingToDraw, Source, Window }
+import /test/sweep
+import ./helpers { draws }
 import ./model { Sketch, WindowSize, span }
 
 fn all_padded(index: Index) -> List<Window> {
@@ -26,15 +28,12 @@ test "the padded windows are the model's" (sketches: List<Sketch>, size: WindowS
 
 test "each usable position is covered about as often as the others" {
   index = Index.new([Source { length: 6, unusable: [span(4, 5)] }, Source { length: 4 }], 3)
-  var rng = random.new(1), counts = Map<(Int, Int), Int>()
-  for _ in 0..10_000 {
-    window = index.draw(:by_position, edit rng)
-    for step in 0..window.size { counts.increment((window.source, window.offset + step)) }
-  }
+  drawn = draws(index, :by_position, 10_000)
+  var counts = sweep.coverage(drawn, 0, 6) + sweep.coverage(drawn, 1, 4)
+  expect counts.remove(4) == 0
 
-  // Each position is in 3 of the 15 windows, and its count's standard deviation is 40.
-  expect counts.size == 9 and not counts.has((0, 4))
-  expect counts.all((_, count) => 1850 < count < 2150)
+  // Each usable position is in 3 of the 15 windows, and its count's standard deviation is 40.
+  expect counts.all(count => 1850 < count < 2150)
 }
 
 test "a draw fails only if nothing is usable" {

@@ -1,5 +1,6 @@
 import random
 import random_windows { Index, NothingToDraw, Source, Window }
+import ./helpers { draws, evenly, expect_counts }
 import ./model { Sketch, WindowSize, span }
 
 fn all_starts(index: Index) -> List<Window> {
@@ -25,12 +26,9 @@ test "the starts are those that the model finds" (sketches: List<Sketch>, size: 
 
 test "each start is drawn about as often as the others" {
   index = example()
-  var rng = random.new(1), counts = Map<Window, Int>()
-  for _ in 0..10_000 { counts.increment(index.draw(:by_start, edit rng)) }
 
   // Each count's standard deviation is 40.
-  expect counts.size == 5
-    and all_starts(index).all(window => 1850 < (counts.get(window) else 0) < 2150)
+  expect_counts(draws(index, :by_start, 10_000), evenly(all_starts(index), 2000, tolerance: 150))
 }
 
 test "a draw fails if no source has room" {

@@ -3,6 +3,7 @@ import random_windows {
   BarredSource, Chance, EventId, Index, KindCount, NoSuchPosition, NothingToDraw, Part, Sampling,
   ShortSource, Source, Span, Window,
 }
+import ./helpers { Expected, draws, expect_counts, expect_same_draws, mixed_draws }
 import ./model { Margin, Sketch, WindowSize, span }
 
 // The owner worked out the answers for these by hand, with windows of 4.
@@ -29,14 +30,11 @@ fn clip_window(source: Int, event: Int, pad_before: Int, size: Int, pad_after: I
 
 // Each of these windows comes up about as often as its number out of 18, and no other does.
 fn expect_eighteenths(index: Index, sampling: Sampling, expected: [(Window, Int)]) {
-  var rng = random.new(1), counts = Map<Window, Int>()
-  for _ in 0..18_000 { counts.increment(index.draw(sampling, edit rng)) }
-
   // A count's standard deviation is at most 67.
-  expect counts.size == expected.size
-  for (window, share) in expected {
-    expect ((counts.get(window) else 0) - share * 1000).abs() < 220
-  }
+  expect_counts(
+    draws(index, sampling, 18_000),
+    expected.map(((window, share)) => Expected { window, mean: share * 1000, tolerance: 220 }),
+  )
 }
 
 test "by default, the events in clips are unreachable" {
@@ -56,8 +54,7 @@ test "by default, a seed gives the windows that it always has" {
   index = Index.new(library, 4)
   ways: List<Sampling> = [:around_any_event, :around_kind("owl"), :background, :by_position]
   mix = index.mix(ways.map(sampling => Part { sampling, weight: 1 }))
-  var rng = random.new(7)
-  windows = List.filled_by(16, _ => mix.draw(edit rng).window)
+  windows = mixed_draws(mix, 16, seed: 7).map(drawn => drawn.window)
   expect windows.map(window => "{window.source}:{window.offset}").join(" ")
     == "0:3 4:0 3:3 0:1 3:0 3:3 0:0 0:0 3:0 0:0 3:0 0:0 4:0 1:0 0:2 3:3"
 }
@@ -154,12 +151,7 @@ test "a clip gains no legal start, and is still reported as short" {
 
 test "padding clips doesn't change a seed's windows by start, by position or of background" {
   sampling: Sampling = each(:by_start, :by_position, :background)
-  index = padding_index()
-  plain = Index.new(library, 4)
-  var rng = random.new(1), plain_rng = random.new(1)
-  for _ in 0..100 {
-    expect index.draw(sampling, edit rng) == plain.draw(sampling, edit plain_rng)
-  }
+  expect draws(padding_index(), sampling, 100) == draws(Index.new(library, 4), sampling, 100)
 }
 
 test "a clip with an unusable position isn't padded, even if the event doesn't touch it" {
@@ -183,8 +175,7 @@ test "owls in clean clips are drawn beside one in a long source, and one in a da
   index = Index.new(sources, 8, pad_clips: true)
   expect index.unreachable_events() == [id(2, 0)]
 
-  var rng = random.new(7)
-  drawn = List.filled_by(8, _ => index.draw(:around_kind("owl"), edit rng))
+  drawn = draws(index, :around_kind("owl"), 8, seed: 7)
   expect drawn.map(one => (one.source, one.offset, one.size, one.pad_before, one.pad_after)) == [
     (3, 0, 5, 1, 2),
     (3, 0, 5, 3, 0),
@@ -257,13 +248,5 @@ test "padding affects nothing but the events in clips" (
     if sources[event.source].length >= size { ways.push(:around_event(event)) }
   }
 
-  var rng = random.new(1), plain_rng = random.new(1)
-  for way in ways {
-    expect index.is_empty(way) == plain.is_empty(way)
-    if index.is_empty(way) { continue }
-    window = index.draw(way, edit rng)
-    expect window == plain.draw(way, edit plain_rng)
-    expect index.chance(way, window.source, window.offset)
-      == plain.chance(way, window.source, window.offset)
-  }
+  expect_same_draws(index, plain, ways)
 }

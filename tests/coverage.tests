@@ -3,6 +3,7 @@ import random
 import random_windows {
   Chance, EventId, Index, NoSuchPosition, NothingToDraw, Part, Sampling, Source, Span,
 }
+import ./helpers { draws }
 import ./model { Margin, Sketch, WindowSize }
 
 fn example() -> Index {
@@ -34,6 +35,14 @@ test "a chance stays exact when it outgrows an Int" {
   expect "{chance.numerator}" == "14466636279520351160221518043104131447711"
   expect "{chance.denominator}" == "278881500918849908658135235741249214227200"
   expect chance.to_float() == 0.0518737751763962
+}
+
+test "a chance adds up a whole window's worth of events at an edge" {
+  size = 48_000
+  events = List.filled_by(size, k => Span.at(k))
+  chance = Index.new([Source { length: 3600 * size, events }], size).chance(:around_any_event, 0, 0)
+  expected = List.filled_by(size, k => 1.0 / F64(k + 1)).sum() / F64(size)
+  expect (chance.to_float() / expected - 1.0).abs() <= 1e-9
 }
 
 test "events that have different numbers of windows add up, in each way that chooses among them" {
@@ -102,8 +111,7 @@ test "every position's chance is the model's" (
 test "real draws cover each position as often as its chance says" {
   sampling: Sampling = each(:by_start, :by_position, :around_any_event)
   index = example()
-  var rng = random.new(1)
-  windows = List.filled_by(10_000, _ => index.draw(sampling, edit rng))
+  windows = draws(index, sampling, 10_000)
   for position in 0..8 {
     seen = F64(windows.count(window => window.covers(0, position))) / 10_000.0
 

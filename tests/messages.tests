@@ -2,13 +2,8 @@
 
 import random
 import random_windows { EventId, Index, Part, Sampling, Source }
+import ./helpers { refusal }
 import ./model { span }
-
-// Returns what a call's failure prints, or none if it succeeds.
-pub fn refusal<T, E: Shown>(call: fn() -> T fails E) -> Text? {
-  _ = call() catch e { return "{e}" }
-  none
-}
 
 test "input is refused for its window size, then its margin, and then its first flaw" {
   var sources: List<Source> = [

@@ -1,6 +1,7 @@
 import random
 import random_windows { Chance, EmptyPart, Index, NoSuchPosition, Part, Sampling, Source, Span }
 import /test/sweep
+import ./helpers { mixed_draws }
 import ./model { Margin, Sketch, WindowSize }
 import ./survey
 
@@ -9,10 +10,8 @@ fn weighted(sampling: Sampling, weight: Int) -> Part { Part { sampling, weight }
 // Counts each part's share of 10,000 draws. A count's standard deviation is at most 50.
 fn part_counts(parts: [Part]) -> List<Int> {
   index = survey.index()
-  mix = index.mix(parts)
-  var rng = random.new(1), counts = List.filled(parts.size, 0)
-  for _ in 0..10_000 { counts[mix.draw(edit rng).part] += 1 }
-  counts
+  drawn = mixed_draws(index.mix(parts), 10_000)
+  List.filled_by(parts.size, part => drawn.count(one => one.part == part))
 }
 
 fn chance(parts: [Part], source: Int, position: Int) -> Text {
@@ -41,15 +40,9 @@ test "a way that's listed twice is two parts" {
 
 test "a draw names the part that its window came from" {
   index = survey.index()
-  mix = index.mix(survey.owls_and_frogs)
-  var rng = random.new(1), seen = Set<(Int, Int?)>()
-  for _ in 0..1000 {
-    drawn = mix.draw(edit rng)
-    seen.add((drawn.part, drawn.window.event))
-  }
-
+  drawn = mixed_draws(index.mix(survey.owls_and_frogs), 1000)
   expected: List<(Int, Int?)> = [(0, 0), (0, 3), (1, 2), (2, none)]
-  expect seen == Set.of(expected)
+  expect Set.of(drawn.map(one => (one.part, one.window.event))) == Set.of(expected)
 }
 
 test "an empty part refuses every draw, and leaves the generator as it was" (seed: u64) {
@@ -114,8 +107,7 @@ test "real draws of a mix cover each position as often as its chance says" {
   index = survey.index()
   ways = sweep.samplings(index.sources()).filter(way => not index.is_empty(way))
   mix = index.mix(List.filled_by(ways.size, at => weighted(ways[at], at + 1)))
-  var rng = random.new(1)
-  windows = List.filled_by(10_000, _ => mix.draw(edit rng).window)
+  windows = mixed_draws(mix, 10_000).map(drawn => drawn.window)
   for number, source in index.sources() {
     for position, seen in sweep.coverage(windows, number, source.length) {
       // The standard deviation is at most 0.005.

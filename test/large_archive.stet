@@ -1,12 +1,13 @@
-// Runs the package on a large archive, and logs how long each part takes.
+// Indexes an archive of 100,000 recordings, and then a library of a million clips. It checks their
+// reports, draws and mixes, logs how long each takes, and checks that a mix isn't slowed by having
+// a thousand kinds.
 
 import random
-import random_windows { Chance, Index, Part, Sampling, Source, Span, Window }
+import random_windows { Index, Sampling, Source, Span, Window }
+import ./sound { balanced, hour, window_size }
 import ./timing { best_time, check_not_slowed, timed }
 
 const source_count = 100_000
-const hour = 3600 * 48_000
-const window_size = 48_000
 const kind_count = 1000
 const margin = 24_000
 
@@ -61,12 +62,6 @@ fn check_draws(index: Index, name: Str, sampling: Sampling) {
   })
 }
 
-// Half of this mix is background, and the rest is shared evenly by this many kinds.
-fn balanced(kinds: Int) -> List<Part> {
-  List.filled_by(kinds, k => Part { sampling: :around_kind("kind {k}"), weight: 1 })
-    + [Part { sampling: :background, weight: kinds }]
-}
-
 fn check_labels(index: Index) {
   mix = index.mix(balanced(kind_count))
   var rng = random.new(2)
@@ -112,26 +107,6 @@ fn check_mix_speed(index: Index) {
   }
 }
 
-// A million events all cover one position, and a mix only pays for those of its own 20 kinds.
-fn check_other_kinds() {
-  var source = Source {
-    length: hour,
-    events: List.filled(20, Span.at(0)),
-    kinds: List.filled_by(20, k => some("kind {k}")),
-  }
-
-  alone = time_mix_chances("a mix's chance", source)
-  source.events.grow_by(1_000_000, Span.at(0))
-  source.kinds.grow_by(1_000_000, "rain")
-  check_not_slowed(time_mix_chances("the same among other kinds", source), alone)
-}
-
-fn time_mix_chances(what: Str, source: Source) -> Duration {
-  index = Index.new([source], window_size)
-  mix = index.mix(balanced(20))
-  best_time(what, k => { _ = mix.chance(0, k) })
-}
-
 // A library of a million clips has one call in each, and a mix of all its kinds stays quick.
 fn check_clips() {
   var rng = random.new(4)
@@ -152,62 +127,6 @@ fn check_clips() {
   check_mix_speed(index)
 }
 
-// This is the hardest sum, since each event has a different number of windows.
-fn check_crowded_edge() {
-  events = List.filled_by(window_size, position => Span.at(position))
-  index = Index.new([Source { length: hour, events }], window_size)
-  chance =
-    timed("one chance under {window_size} events", () => index.chance(:around_any_event, 0, 0))
-
-  expected = List.filled_by(window_size, k => 1.0 / F64(k + 1)).sum() / F64(window_size)
-  if (chance.to_float() / expected - 1.0).abs() > 1e-9 { panic("the crowded chance is wrong") }
-}
-
-// A label over a whole recording, such as "rain", adds just one share to each chance.
-fn check_long_event() {
-  count = 1_000_000
-  length = 2 * window_size * count
-  var events = List.filled_by(count, k => Span.at(2 * window_size * k))
-  without = time_chances("a chance among a million events", Source { length, events })
-  events.push(Span { start: 0, end: length })
-  check_not_slowed(time_chances("the same under a long event", Source { length, events }), without)
-}
-
-// These events lie between two of the positions that are asked about, so they add no shares,
-// whether they're apart, overlapping, nested or at random.
-fn check_far_events() {
-  count = 1_000_000
-  gap = 10 * window_size * count
-  whole = Span { start: 0, end: 1000 * gap }
-  alone = time_chances("a chance under one event", Source { length: whole.end, events: [whole] })
-
-  var rng = random.new(3)
-  first = 500 * gap + 2 * window_size
-  for shape in 0..4 {
-    events = List.filled_by(count, k => {
-      (start, size) = match shape {
-        0 => (2 * window_size * k, 1)
-        1 => (k, gap / 2)
-        2 => (k, gap / 2 - 2 * k)
-        else => (rng.below(gap / 4), rng.between(1, gap / 4))
-      }
-
-      Span { start: first + start, end: first + start + size }
-    })
-
-    source = Source { length: whole.end, events: events + [whole] }
-    check_not_slowed(time_chances("the same among far events", source), alone)
-  }
-}
-
-fn time_chances(what: Str, source: Source) -> Duration {
-  index = Index.new([source], window_size)
-  best_time(what, k => {
-    chance = index.chance(:around_any_event, 0, source.length / 1000 * k)
-    if chance.numerator.is_zero() { panic("an event has no chance") }
-  })
-}
-
 fn main() {
   sources = archive()
   index = timed("indexing", () => Index.new(sources, window_size, margin))
@@ -219,9 +138,5 @@ fn main() {
   check_draws(index, "of background", :background)
   check_labels(index)
   check_mix_speed(index)
-  check_other_kinds()
   check_clips()
-  check_crowded_edge()
-  check_long_event()
-  check_far_events()
 }
