@@ -1,6 +1,7 @@
 // The limit on padded windows, and what its refusal tells the caller.
 
-import random_windows { Index, Source, Span }
+import random_windows { Index, Source, Span, Window }
+import ./helpers { refusal }
 import ./model { Margin, Sketch }
 
 const second = 1_000_000_000
@@ -13,15 +14,32 @@ const too_many = "there are more than 9223372036854775807 padded windows, which 
   + "To bring the number down, use a coarser unit, mark short stretches unusable, "
   + "or split the sources among several indexes"
 
-fn refusal(sources: [Source], size: Int) -> Text? {
-  _ = Index.new(sources, size) catch e { return "{e}" }
-  none
+test "a source may be as long as an Int can count" {
+  longest = Source { length: Int.max_value() }
+  index = Index.new([longest], 1)
+  last = Int.max_value() - 1
+  expect index.nth_start(last) == Window { source: 0, offset: last, size: 1 }
+  expect Index.new([longest, Source { length: 1 }], 1) fails :too_many_windows
+}
+
+test "the padded windows have to be countable too" {
+  expect Index.new([Source { length: Int.max_value() }], 2) fails :too_many_windows
+
+  index = Index.new([Source { length: 1 }], Int.max_value())
+  expect index.nth_padded(0)
+    == Window { source: 0, offset: 0, size: 1, pad_before: Int.max_value() - 1 }
+}
+
+test "positions may be nanoseconds, with a year's log and an hour's window" {
+  hour = 3600 * 1_000_000_000
+  index = Index.new([Source { length: 8760 * hour }], hour)
+  expect index.start_count() == 8759 * hour + 1 and index.padded_count() == 8761 * hour - 1
 }
 
 test "a year in nanoseconds from each of 293 sensors is too many, and the refusal says why" {
   fleet = List.filled(293, Source { length: year })
   expect Index.new(fleet, second) fails :too_many_windows
-  expect refusal(fleet, second) == too_many
+  expect refusal(() => Index.new(fleet, second)) == too_many
   expect Index.new(fleet[..292], second).start_count() == 9_208_511_708_000_000_292
 
   in_microseconds = List.filled(293, Source { length: year / 1000 })
@@ -35,7 +53,7 @@ test "110,000 scraps are too many for windows of a day, until they're marked unu
     Source { length: 2 * day, unusable: dropouts },
   ]
   expect Index.new(sources, day) fails :too_many_windows
-  expect refusal(sources, day) == too_many
+  expect refusal(() => Index.new(sources, day)) == too_many
 
   sources[1].unusable.push(Span { start: 0, end: 110_000 * second })
   index = Index.new(sources, day)
@@ -70,5 +88,5 @@ test "the refusal comes just where its message says, and never with another expl
 
   over = scraps + [Source { length: length + 1 }]
   expect Index.new(over, size, margin, pad_clips) fails :too_many_windows
-  expect refusal(over, size) == too_many
+  expect refusal(() => Index.new(over, size)) == too_many
 }

@@ -1,55 +1,15 @@
 import random
-import random_windows { EventId, Index, Sampling, Source, Span, Window }
+import random_windows { EventId, Index, Sampling, Source, Span }
+import ./helpers { draws }
 import ./model { span }
-import ./survey
-
-// This is the example in README.md.
-fn example() -> Index {
-  first = Source { length: 1000, unusable: [span(400, 450)], events: [Span.at(700)] }
-  Index.new([first, Source { length: 60 }], 100)
-}
-
-fn draws(sampling: Sampling, seed: u64) -> List<Window> {
-  index = example()
-  var rng = random.new(seed)
-  List.filled_by(20, _ => index.draw(sampling, edit rng))
-}
-
-test "the README's example gives what it shows" {
-  index = example()
-  expect draws(:by_start, 7)[0] == Window { source: 0, offset: 675, size: 100 }
-  expect "{index.chance(:by_start, 0, 0)}, {index.chance(:by_start, 0, 200)}" == "1/752, 25/188"
-  expect "{index.chance(:by_position, 0, each(0, 200))}" == "100/1307"
-}
-
-test "the README's owls and frogs give what it shows" {
-  events = [span(100, 130), Span.at(500), Span.at(800)]
-  night = Source { length: 1000, events, kinds: ["owl", "frog", "owl"] }
-  index = Index.new([night], 50, margin: 20)
-  expect index.kinds().map(count => "{count}")
-    == [`"owl": 2 events, 2 with a window`, `"frog": 1 event, 1 with a window`]
-  expect index.sources_without_background() == []
-
-  mix = index.mix(survey.owls_and_frogs)
-  var rng = random.new(3)
-  drawn = List.filled_by(4, _ => mix.draw(edit rng))
-  expect drawn.map(one => (one.part, one.window.offset)) == [(2, 626), (0, 772), (1, 486), (2, 246)]
-  expect "{mix.chance(0, 500)}" == "1/4"
-}
-
-test "the README's clip gives what it says" {
-  clip = Source { length: 30, events: [span(5, 20)], kinds: ["owl"] }
-  index = Index.new([Source { length: 1000 }, clip], 50, pad_clips: true)
-  var rng = random.new(1)
-  window = index.draw(:around_kind("owl"), edit rng)
-  expect window.source == 1 and window.size == 30 and window.pad_before + window.pad_after == 20
-}
+import ./readme
 
 test "a seed repeats its windows, and another seed gives others" {
   event = EventId { source: 0, event: 0 }
   sampling: Sampling = each(:by_start, :by_position, :around_event(event), :around_any_event)
-  expect draws(sampling, 7) == draws(sampling, 7)
-  expect draws(sampling, 7) != draws(sampling, 8)
+  index = readme.first_example()
+  expect draws(index, sampling, 20, seed: 7) == draws(index, sampling, 20, seed: 7)
+  expect draws(index, sampling, 20, seed: 7) != draws(index, sampling, 20, seed: 8)
 }
 
 // These were recorded before there were kinds, background or mixes.
