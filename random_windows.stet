@@ -115,7 +115,7 @@ pub type Index {
   claim every id: EventId {
     @targets.ids.has(id) == (@catalog.windows_around(id).size() > 0)
   }
-  claim are_in_order(@targets.ids)
+  claim are_in_input_order(@targets.ids)
   claim every event in @targets.windows.given { event.span == @catalog.windows_around(event.id) }
   claim are_split_by_kind(@sources(), @targets.windows.given, @kind_targets)
   claim @background.window_size == @window_size
@@ -149,15 +149,17 @@ pub fn Index.new(
     (old sources).get(number) is some(source) and source.has_flaw(flaw)
   }
 
-  // Only this large an archive has too many windows. Each position has one, and padding adds
-  // more for each stretch, of which a source has at most one more than its unusable spans.
+  // Only this large an archive has too many windows. Each usable position has a padded window, and
+  // each stretch has `window_size - 1` more. A source has at most one stretch more than it has
+  // unusable spans.
   claim if fails :too_many_windows {
     (old sources).sum(source => source.length)
         + (old sources).sum(source => source.unusable.size + 1) * (window_size - 1)
       > Int.max_value()
   }
 
-  // Nor does it have more stretches than positions.
+  // This bound is the tighter one if there are very many unusable spans. Every stretch has a
+  // position, so there are at most `window_size` padded windows for each position.
   claim if fails :too_many_windows {
     (old sources).sum(source => source.length) * window_size > Int.max_value()
   }

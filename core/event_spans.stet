@@ -19,7 +19,7 @@ pub type EventSpans {
   claim is_permutation(@events, @given)
   claim @reach.size == @events.size
   claim every event in @events { 0 <= event.span.start < event.span.end }
-  claim are_in_order(@events)
+  claim are_sorted_by_start(@events)
   claim is_reach_of(@events, @reach)
 
 pub fn EventSpans.of(take events: List<EventSpan>) -> EventSpans {
@@ -104,7 +104,9 @@ fn add_overlapping(
   limit: Int,
   edit found: List<EventSpan>,
 ) {
-  proved require reach.size == events.size and is_reach_of(events, reach) and are_in_order(events)
+  proved require reach.size == events.size
+    and is_reach_of(events, reach)
+    and are_sorted_by_start(events)
   decreases events.size
   claim found.size >= (old found).size
   claim found.size > limit
@@ -143,7 +145,7 @@ spec fn is_reach_of(events: [EventSpan], reach: [Int]) -> Bool {
     and is_reach_of(events[root + 1..], reach[root + 1..])
 }
 
-spec fn are_in_order(events: [EventSpan]) -> Bool {
+spec fn are_sorted_by_start(events: [EventSpan]) -> Bool {
   every j in 0..events.size {
     every i in 0..j { events[i].span.start <= events[j].span.start }
   }

@@ -6,7 +6,7 @@ pub data Stretch { source: Size, span: Span }
 
 pub type Layout { pub readonly stretches: List<Stretch> }
   claim every stretch in @stretches { 0 <= stretch.span.start < stretch.span.end }
-  claim are_in_order(@stretches)
+  claim are_sorted_and_apart(@stretches)
 
 // Lays out the usable positions. With a margin, it leaves out those that an event bars, which gives
 // the background.
@@ -24,7 +24,7 @@ pub fn Layout.new(sources: [Source], margin: Int? = none) -> Layout {
       stretch.source < number and is_whole_run(sources[stretch.source], stretch.span, margin)
     }
 
-    invariant are_in_order(stretches)
+    invariant are_sorted_and_apart(stretches)
     invariant usable_total(stretches) <= sources[..number].sum(each => each.length)
     invariant if margin is none {
       stretches.size <= sources[..number].sum(each => each.unusable.size + 1)
@@ -114,7 +114,8 @@ pub spec fn usable_total(stretches: [Stretch]) -> Int {
   stretches.sum(stretch => stretch.span.end - stretch.span.start)
 }
 
-spec fn are_in_order(stretches: [Stretch]) -> Bool {
+// Whether the stretches rise by source and then by position, and no two of them touch.
+spec fn are_sorted_and_apart(stretches: [Stretch]) -> Bool {
   every j in 0..stretches.size {
     every i in 0..j {
       stretches[i].source < stretches[j].source

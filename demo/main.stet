@@ -1,5 +1,5 @@
-// Cuts excerpts from three short texts, in each of the ways to draw. A # stands for damage, and a
-// word in capitals is an event.
+// Cuts excerpts from three short texts, in three of the ways to draw: by start, by position and
+// around any event. A # stands for damage, and a word in capitals is an event.
 
 import random
 import random_windows { Index, Sampling, Source, Span, Window }

@@ -40,7 +40,7 @@ pub fn Index.unreachable_events(self) -> List<EventId> {
     result.has(id) == (@has_event(id) and @catalog.windows_around(id).size() == 0)
   }
 
-  claim are_in_order(result)
+  claim are_in_input_order(result)
 
   event_ids(@sources()).filter(id => @catalog.windows_around(id).size() == 0)
 }
@@ -51,7 +51,7 @@ fn Catalog.reachable_events(self) -> List<EventSpan> {
   }
 
   claim every event in result { event.span == @windows_around(event.id) }
-  claim are_in_order(result.map(event => event.id))
+  claim are_in_input_order(result.map(event => event.id))
 
   var events = event_ids(@sources).map(id => EventSpan { id, span: @windows_around(id) })
   events.retain(event => event.span.start < event.span.end)
@@ -60,7 +60,7 @@ fn Catalog.reachable_events(self) -> List<EventSpan> {
 
 fn event_ids(sources: [Source]) -> List<EventId> {
   claim every id: EventId { result.has(id) == is_event_of(sources, id) }
-  claim are_in_order(result)
+  claim are_in_input_order(result)
 
   var ids = List<EventId>()
   for number, source in sources {
@@ -130,7 +130,7 @@ spec fn is_event_of(sources: [Source], id: EventId) -> Bool {
 }
 
 // Whether the ids rise by source and then by event, so that none is there twice.
-spec fn are_in_order(ids: [EventId]) -> Bool {
+spec fn are_in_input_order(ids: [EventId]) -> Bool {
   every j in 0..ids.size {
     every i in 0..j {
       ids[i].source < ids[j].source

@@ -126,7 +126,7 @@ pub proof fn kind_targets_are_right(index: Index, kind: Text) {
     ids.has(id) == (index.is_of_kind(id, kind) and index.catalog.windows_around(id).size() > 0)
   }
 
-  claim are_in_order(ids)
+  claim are_in_input_order(ids)
   claim index.kind_targets.has(kind) == (ids.size > 0)
   claim if index.kind_targets.get(kind) is some(targets) {
     every event in targets.windows.given { event.span == index.catalog.windows_around(event.id) }
@@ -144,8 +144,8 @@ pub proof fn kind_targets_are_right(index: Index, kind: Text) {
 }
 
 proof fn filtering_keeps_order(sources: [Source], events: [EventSpan], kind: Text) {
-  require are_in_order(events.map(event => event.id))
-  claim are_in_order(
+  require are_in_input_order(events.map(event => event.id))
+  claim are_in_input_order(
     events.filter(event => has_kind(sources, event.id, kind)).map(event => event.id)
   )
 
