@@ -1,7 +1,8 @@
 # random_windows
-A Stet package that cuts random fixed-length excerpts from many long sequences, such as recordings, sensor logs or documents. You give it each source's length, unusable stretches and marked events. It tells you where to cut, and the exact chance that a draw covers any position. It never sees the data itself.
+This Stet package cuts random windows of one size from many long sources, such as recordings, sensor logs or documents. You give it each source's length, unusable stretches and marked events. It tells you where to cut, and the exact chance that a draw covers any position. It never sees the data itself.
 
-Add it to a project with `stet add PATH/TO/THIS/FOLDER audio/random_windows`, where `audio` is a scope of your choice.
+## Getting started
+Add it to a project with `stet add PATH/TO/THIS/FOLDER audio/random_windows`, where `audio` is a scope of your choice. Then describe your sources, make an index of them, and draw from it. To try an example on this page, save it as example.stet in that project, and run `stet run example.stet`.
 
 ```stet
 import random
@@ -31,64 +32,30 @@ cut 100 from source 0 at 675
 by start: 1/752, 25/188
 padded: 100/1307, 100/1307
 ```
-Sources, events and positions count from 0, and a `Span` leaves out its `end`. Spans may be unsorted, and may overlap. The same input and seed give the same windows. For a longer example, which draws the chances as bars, build the demo with `stet build demo/main.stet -o tmp/demo` and run `tmp/demo`.
+Sources, events and positions count from 0, and a `Span` leaves out its `end`. Spans may be unsorted, and may overlap. The same input and seed give the same windows.
+
+Your excerpt is the window's `pad_before` blanks, then `data[offset..offset + size]`, and then its `pad_after` blanks. Only a window by position or in a padded clip has blanks.
+
+The demo cuts three short texts, and draws their chances as bars. To see it, run `stet run demo/main.stet` in this folder.
 
 ## Ways to draw
-`index.draw(sampling, edit rng)` returns a window, and fails if there's none to draw. `index.chance(sampling, source, position)` returns an exact fraction, which has `to_float()`.
+`index.draw(way, edit rng)` returns a window, and `index.chance(way, source, position)` returns an exact fraction, which has `to_float()`. Both fail if there's nothing to draw in that way, and `index.is_empty(way)` tells you so beforehand.
 
-| Sampling | What's equally likely |
+| Way | What it draws |
 |-|-|
-| `:by_start` | Every legal start, which is one whose whole window is usable. Positions near an edge are covered less often. |
-| `:by_position` | Every usable position's being covered. A window may hang over the end of a source or of a usable stretch, and that part is padding. |
-| `:around_event(EventId { source, event })` | Every legal start whose window holds the whole event, or lies inside an event that's longer than a window. In a [padded clip](#short-clips), every split of the blanks. |
-| `:around_any_event` | Every event that has such a window, and then each of its windows. `window.event` says which it was. |
-| `:around_kind("owl")` | The same, among the events of one kind, in all sources. |
-| `:background` | Every background start, which is a legal start whose window has no position of an event or its margin. |
+| `:by_start` | It picks evenly among the legal starts, which are those whose whole window is usable. Positions near an edge are covered less often. |
+| `:by_position` | It covers every usable position equally often. A window may hang over the end of a source or of a usable stretch, and that part is padded with blanks. |
+| `:around_event(EventId { source, event })` | It picks evenly among the legal starts whose window holds the whole event, or lies inside an event that's longer than a window. |
+| `:around_any_event` | It picks evenly among the events that have a window, and then draws around that one. `window.event` says which it was. |
+| `:around_kind("owl")` | It does the same among the events of one kind, in all sources. |
+| `:background` | It picks evenly among the legal starts whose window has no position of an event or its margin. |
 
-An excerpt is `pad_before` blanks, then `data[offset..offset + size]`, then `pad_after` blanks. The three add up to the window size, and only `:by_position` and a padded clip have blanks.
+**If you don't want scraps in draws by position, mark them unusable.** Those draws include every usable stretch, however short, so scraps can crowd out good data. With windows of 48,000, a clean hour and one second whose every other sample is unusable, 87% of them hold a single sample.
 
-Padded draws include every usable stretch, however short, so scraps can crowd out good data. With windows of 48,000, a clean hour and one second whose every other sample is unusable, 87% of padded draws hold a single sample. **If you don't want scraps in padded draws, mark them unusable.**
+**If you merge labels from several people or tools, remove the repeats first.** An event that's listed twice counts twice, so it's drawn twice as often.
 
-| Other calls | |
-|-|-|
-| `short_sources()` | The sources with no room for a window, each with its longest usable stretch. Only `:by_position` draws from them, unless they're padded clips. |
-| `unreachable_events()` | The events that no window can be drawn around. |
-| `kinds()` | Each kind, in order of first appearance, with its number of events and how many of those have a window. |
-| `sources_without_background()` | The sources with a legal start but no background start, each with its longest run of usable, unbarred positions, if it has any. |
-| `start_count()`, `nth_start(n)`, `padded_count()`, `nth_padded(n)`, `background_count()`, `nth_background(n)` | Every window by number, to sweep them all or to choose in your own way. |
-| `starts_around(id)` | The numbers of the legal starts around an event. A clip has none, even if it's padded. |
-| `source.flaw()`, `source.usable_stretches()` | What's wrong with one source, and its runs of usable positions. The second fails if it has a flaw. |
-
-`Index.new` refuses a window size below 1, a negative margin or length, an empty event, a span that's backward or reaches outside its source, a source that lists kinds but not one for each event, and [more than 2^63 - 1 padded windows](#the-size-limit).
-
-An event that's listed twice counts twice, so it's drawn twice as often. **If you merge labels from several people or tools, remove the repeats first.**
-
-## The size limit
-An index holds at most 2^63 - 1 padded windows, which is about 9.2 × 10^18. They're counted even if you never draw with padding. Every usable stretch, however short, has its length plus the window size, less 1, of them. So **all your usable data, plus a window for each usable stretch, has to fit.** In nanoseconds that's 292 years, and there are two ways to reach it:
-- **Many long sources.** With windows of a second, a year from each of 292 sensors is accepted, and 293 are refused.
-- **Many dropouts, with long windows.** With windows of a day, each scrap between two dropouts counts as a day, so 107,000 of them are too many. A clean year is refused if a second source has 110,000 dropouts a second apart, though it has just 0.3% of the limit in legal starts.
-
-`Index.new` then fails with `:too_many_windows`. To bring the number down, use a coarser unit, mark short stretches unusable, or split the sources among several indexes. In microseconds, the limit is 292,000 years.
-
-## Speed
-Indexing, draws and most chances depend on the number of spans, and not on the lengths. With 100,000 recordings, 2 million unusable stretches and a million events of a thousand kinds, indexing took 0.6 s, and a draw or a chance 1 to 3 µs. That run peaked at 550 MB. A million padded clips took no longer.
-
-A chance around any event, around a kind or of a mix also has to add up the events whose windows can cover that position. That's quick if they have the same number of windows: 4 ms for 192,000. But their numbers differ if they have different lengths, or are within a window of an edge or a dropout, and each different number makes the exact fraction longer. **The time depends on how many different numbers there are, and on how many digits they have,** so a finer unit is slower. It grows a little faster than the fraction's length.
-
-These times are for an optimized build, as `stet build` makes. A test or a `--dev` build takes four or five times as long. They're for the first position of a day's log, with windows of an hour, and events spread evenly over its first hour:
-
-| Events | Unit | Digits in the denominator | One chance |
-|-:|-|-:|-:|
-| 1,000 | nanoseconds | 11,000 | 2 ms |
-| 48,000 | nanoseconds | 420,000 | 0.6 s |
-| 192,000 | 48 kHz samples | 750,000 | 2 s |
-| 192,000 | nanoseconds | 1,600,000 | 3 s |
-| 1,000,000 | nanoseconds | 7,500,000 | 30 s |
-
-A kind or a mix that has the same events takes about as long, however many parts it has: 3 to 4 s for the 192,000 in nanoseconds. Printing that fraction takes up to 1 s more, and `to_float()` under 1 ms.
-
-## A balanced training set
-This draws a quarter owls, a quarter frogs and half background, however common each call is.
+## Kinds, background and mixes
+This makes a balanced training set, with a quarter owls, a quarter frogs and half background, however common each call is.
 
 ```stet
 import random
@@ -131,80 +98,103 @@ background: source 0 at 246
 the frog is in 1/4 of the draws
 ```
 
-**Kinds.** `kinds` has one entry for each event: any text, compared exactly, or `none`. Leave it out if no event of that source has a kind.
+**Kinds.** A source's `kinds` has one entry for each event, which is either `none` or a text that's compared exactly. Leave it out if no event of that source has a kind.
 
-**Background.** An event `a..b` bars the positions `a - margin..b + margin` of its own source, even across unusable stretches. Every event does, with or without a kind or a window. The margin is 0 unless you give one, and affects nothing but background.
+**Background.** An event `a..b` bars the positions `a - margin..b + margin` of its own source, even across unusable stretches. Every event does, with or without a kind or a window. The margin is 0 unless you give one.
 
-**Mixes.** A part is any way to draw, with a whole-number weight, and a way may be listed twice. `mix.draw` picks a part with the chance weight ÷ total, and then draws in that way. `mix.chance` is exact too.
-- `index.mix` refuses a negative weight, and a total of 0 or above 2^63 - 1.
-- A part of weight 0 is never picked. If any other has nothing to draw, as with a misspelt kind, every draw and chance fails with an `EmptyPart` that names the first.
-- A mix borrows its index, so it can't outlive it. Make it once, outside your loop, since that's when its parts are checked. In the archive above, a mix of all thousand kinds and background took 2 µs for a draw, and 6 µs for a chance.
+**Mixes.** A part is any way to draw, with a whole-number weight, and a way may be listed twice. `mix.draw` picks a part with the chance weight ÷ total, and then draws in that way. A part of weight 0 is never picked. If any other has nothing to draw, as with a misspelt kind, every draw and chance fails with an `EmptyPart` that names the first. Make a mix once, outside your loop, since that's when its parts are checked. It borrows its index, so it can't outlive it.
 
 ## Short clips
-A clip is a source that's shorter than a window, so by default its events are unreachable. **Turn on `pad_clips` if calls that you want come as short clips,** as rare species from a sound library often do. The sign is that `unreachable_events()` names events in such sources, or that `kinds()` shows few of a kind with a window.
+A clip is a source that's shorter than a window, so by default its events have no window. **Turn on `pad_clips` if calls that you want come as short clips,** as rare species from a sound library often do. The sign is that `unreachable_events()` names events in such sources, or that `kinds()` shows few of a kind with a window.
 
 ```stet
-clip = Source { length: 30, events: [Span { start: 5, end: 20 }], kinds: ["owl"] }
-index = Index.new([Source { length: 1000 }, clip], 50, pad_clips: true)
-window = index.draw(:around_kind("owl"), edit rng)  // All 30 positions, and 20 blanks.
-```
-- A window around an event in a clip is the whole clip, with blanks before and after it. A clip of length L has window size − L + 1 such windows, one for each split of the blanks, and they're equally likely.
-- The event then counts as any other that has a window, in draws, mixes, chances and `kinds()`. So a seed gives other windows around any event, or around that kind, than it does with the option off.
-- **A clip with an unusable position isn't padded,** since each of its windows would include that position. Its events are still reported as unreachable. To use one, trim the clip to its good part first.
-- Nothing else changes. A clip has no legal start, gives no background, and is still reported as short. An event in a short stretch of a longer source still has no window.
+import random
+import audio/random_windows { Index, Source, Span }
 
-Leave it off if whatever reads your excerpts can't take blanks. Background never has any, so a model could learn that blanks mean a call. Filling them with background sound, and not silence, avoids that.
+fn main() {
+  clip = Source { length: 30, events: [Span { start: 5, end: 20 }], kinds: ["owl"] }
+  index = Index.new([Source { length: 1000 }, clip], 50, pad_clips: true)
+
+  var rng = random.new(1)
+  window = index.draw(:around_kind("owl"), edit rng)
+  Console.print("{window.pad_before} blanks, {window.size} positions, {window.pad_after} blanks")
+  Console.print("it covers the clip's last position: {window.covers(1, 29)}")
+}
+```
+```text
+10 blanks, 30 positions, 10 blanks
+it covers the clip's last position: true
+```
+A window around an event in a clip is then the whole clip, with its blanks split at random between the two sides. The event counts like any other that has a window, so a seed gives other windows around any event, or around that kind, than it does with the option off. The clip still has no legal start, gives no background, and is reported as short. A short usable stretch of a longer source isn't a clip.
+
+**A clip with an unusable position isn't padded,** since each of its windows would include that position. Its events stay unreachable. To use one, trim the clip to its good part first.
+
+**Leave the option off if whatever reads your excerpts can't take blanks.** Background never has any, so a model could learn that blanks mean a call. Filling them with background sound, and not silence, avoids that.
+
+## Reports and other calls
+| Call | What it does |
+|-|-|
+| `index.short_sources()` | It lists the sources with no legal start, each with its longest usable stretch. |
+| `index.sources_without_background()` | It lists those with a legal start but no background, each with its longest run of usable, unbarred positions. |
+| `index.unreachable_events()` | It lists the events that have no window. |
+| `index.kinds()` | It lists the kinds, each with its number of events and how many of those have a window. |
+| `index.nth_start(n)`, `nth_padded(n)`, `nth_background(n)` | They give each window by number, so that you can sweep them all or choose in your own way. `start_count()`, `padded_count()` and `background_count()` say how many there are. |
+| `index.starts_around(id)` | It gives the numbers of the legal starts around an event. |
+| `window.covers(source, position)` | It says whether a window includes a position. Blanks cover nothing. |
+| `source.flaw()`, `source.usable_stretches()` | They give what's wrong with one source, and its runs of usable positions. The second fails if it has a flaw. |
+
+## What's refused
+- `Index.new` refuses a window size below 1, a negative margin or length, an empty event, a span that's backward or reaches outside its source, and a source that lists kinds but not one for each event. It also refuses input that's over the size limit.
+- `index.mix` refuses a negative weight, and a total of 0 or above 2^63 - 1.
+- A chance is refused for a position that doesn't exist.
+- An argument that's out of range panics in `nth_start`, `nth_padded`, `nth_background`, `Chance.of` and `Span`'s methods.
+
+## The size limit
+An index holds at most 2^63 - 1 padded windows, which is about 9.2 × 10^18. Those are the windows that `:by_position` chooses among, and they're counted even if you never draw them. Every usable stretch, however short, has its length plus the window size, less 1, of them. So **all your usable data, plus a window for each usable stretch, has to fit.** In nanoseconds that's 292 years, and there are two ways to reach it:
+- **Many long sources.** With windows of a second, a year from each of 292 sensors is accepted, and 293 are refused.
+- **Many dropouts, with long windows.** With windows of a day, each scrap between two dropouts counts as a day, so 107,000 of them are too many. A clean year is refused if a second source has 110,000 dropouts a second apart, though it has just 0.3% of the limit in legal starts.
+
+`Index.new` then fails with `:too_many_windows`. To bring the number down, use a coarser unit, mark short stretches unusable, or split the sources among several indexes. In microseconds, the limit is 292,000 years.
+
+## Speed
+These times are for an optimized build, as `stet build` makes. A test or a `--dev` build takes four or five times as long.
+
+Indexing, draws and most chances depend on the number of spans, and not on the lengths. With 100,000 recordings, 2 million unusable stretches and a million events of a thousand kinds, indexing took 0.6 s, and a draw or a chance 1 to 3 µs. A mix of all those kinds and background took 2 µs for a draw, and 6 µs for a chance. That run peaked at 550 MB. A million padded clips took no longer.
+
+A chance around any event, around a kind or of a mix also has to add up the events whose windows can cover that position. That's quick if they have the same number of windows, and takes 4 ms for 192,000. But their numbers differ if they have different lengths, or are within a window of an edge or a dropout, and each different number makes the exact fraction longer. **The time depends on how many different numbers there are, and on how many digits they have,** so a finer unit is slower. It grows a little faster than the fraction's length.
+
+This table is for the first position of a day's log, with windows of an hour, and events spread evenly over its first hour.
+
+| Events | Unit | Digits in the denominator | One chance |
+|-:|-|-:|-:|
+| 1,000 | nanoseconds | 11,000 | 2 ms |
+| 48,000 | nanoseconds | 420,000 | 0.6 s |
+| 192,000 | 48 kHz samples | 750,000 | 2 s |
+| 192,000 | nanoseconds | 1,600,000 | 3 s |
+| 1,000,000 | nanoseconds | 7,500,000 | 30 s |
+
+A kind or a mix that has the same events takes about as long, however many parts it has: 3 to 4 s for the 192,000 in nanoseconds. Printing that fraction takes up to 1 s more, and `to_float()` under 1 ms.
 
 ## What's proved
-These hold for every input and every window size, whether or not clips are padded. The proofs count windows, so "equally likely" and "chance" take it that the `random` package's choices are even and independent. That isn't proved.
+These hold for every input and every window size, whether or not clips are padded.
+- **Windows are safe.** No window crosses into another source or includes an unusable position. With its blanks, it has the size that you asked for. By position, it has blanks only where the usable positions run out, and otherwise only if it holds a whole padded clip.
+- **Draws are fair.** Each way draws just the windows that [its row](#ways-to-draw) describes, and as evenly as that says. In a padded clip, the window is the whole clip, and every split of the blanks is equally likely. A mix picks its parts by their weights, and names the one that it picked. A draw takes the next random numbers from your generator, and uses none of them twice.
+- **Chances are exact.** The chance given for a position, in any way or by a mix, is the chance that one such draw covers it. By start, by position, of background and around a named event, it's in lowest terms.
+- **Reports are complete.** Each of the four lists just what it should, in the order of the input and with no repeats. Where stretches tie for longest, it gives the first. `nth_start` and `nth_background` give each of their starts exactly once, in order.
+- **Refusals are right.** An invalid source is refused, and the one that's named has the flaw that's named. Valid input is accepted if its total length, plus a window for each source and each unusable stretch, is at most 2^63 - 1. A mix, a draw or a chance is refused in just the cases given above, and a refused draw leaves your generator as it was.
+- **Nothing overflows.** No index or sum goes out of range. Indexing, drawing and the reports don't panic, and a chance can only panic at the check below.
 
-**Windows**
-- No window crosses into another source or includes an unusable position, however it's drawn. With its blanks, it has the size that you asked for.
-- By start, every legal start is equally likely.
-- By position, every usable position is equally likely to be covered. There are blanks only where the usable positions run out.
-- Around an event, a window holds the whole event, or lies inside a longer one. Every legal start that does so is equally likely.
-- With `pad_clips`, a window around an event in a clip that's all usable is the whole clip, and every split of the blanks is equally likely. No other window around an event has blanks.
-- Around any event, every event that has a window is equally likely. Around a kind, the same goes for that kind's events, and no other is picked.
-- A background window has no blanks, and no position of an event or its margin. Every background start is equally likely.
-- A mix picks a part with the chance weight ÷ total, draws in that part's way, and says which part it was.
-- `nth_start` and `nth_background` give each of their starts exactly once, in order.
-- A draw takes the next random numbers from your generator, and uses none of them twice.
+One thing is checked on every call instead. A chance around any event, around a kind or of a mix is reduced by greatest common divisors, and finding those isn't proved. So a division by one panics if it leaves a remainder.
 
-**Chances**
-- The chance given for a position, in any way or by a mix, is exactly the chance that one such draw covers it.
-- It's in lowest terms by start, by position, of background and around a named event.
+The proofs count windows, so they assume that the `random` package's choices are even and independent. They also rely on the claims of `big`, `random` and std. They say nothing of time, or of running out of memory or stack, though no recursion is deep.
 
-**Reports**
-- `short_sources()` has exactly the sources with no legal start, each with its longest usable stretch.
-- `sources_without_background()` has exactly those with a legal start but no background start, each with its longest usable run outside the events and their margins.
-- `unreachable_events()` has exactly the events with no window.
-- `kinds()` has every kind, with both of its counts right.
-- All four are in the order of the input, with no repeats. Where stretches tie for longest, the first is given.
-
-**Refusals and panics**
-- Valid input is accepted if its total length, plus a window for each source and each unusable stretch, is at most 2^63 - 1.
-- An invalid source is refused, and the source that's named has the flaw that's named.
-- A mix is accepted exactly when no weight is negative, and the total is from 1 to 2^63 - 1.
-- A draw is refused exactly when there's no such window. For a mix, that's when a part whose weight isn't 0 has none, and the first such part is named. A refusal leaves your generator as it was.
-- A chance is refused exactly when the draw would be, or the position doesn't exist.
-- No index or sum in the package goes out of range. Indexing, drawing and the reports don't panic, and a chance can only panic at the check on division below.
-
-**Where the proofs stop:** they rely on the claims of `big`, `random` and std. They say nothing of time, or of running out of memory or stack, though each recursion halves its work, and so is never deep.
-
-**Checked at run time:**
-- The arguments of `nth_start`, `nth_padded`, `nth_background`, `Chance.of` and `Span`'s methods. One that's out of range panics.
-- The chance around any event, around a kind or of a mix is reduced by greatest common divisors, and finding those isn't proved. So every division by one is checked to leave no remainder, and would panic otherwise.
-
-**Only tested:**
+## What's only tested
 - Real draws come up as often as their chances say.
 - The chances around any event, around a kind and of a mix are in lowest terms.
-- Input is refused as too large only when its padded windows are over [the limit](#the-size-limit), as the refusal says.
+- Input is refused as too large only when its padded windows are over [the limit](#the-size-limit).
 - A seed gives the windows that it did in earlier versions.
-- Changing the margin changes nothing but background, and `pad_clips` changes nothing but what involves the events in clips.
-- `to_float`, `Span.at`, how a chance is printed, and the wording of some messages.
+- The margin changes nothing but background, and `pad_clips` changes nothing but what involves the events in clips.
+- `to_float` and `Span.at` give the right values, and chances and messages are printed as they should be.
+- A chance under the 192,000 events above takes at most 10 s, and isn't slowed by a million events that add nothing to it. A mix isn't slowed by having a thousand kinds.
 
-**The tests:**
-- tests/ compares the windows, reports, chances and mixes with a slow model that looks at every position, on generated sources with window sizes up to 9, with and without padded clips. It also compares crowded chances of thousands of digits with a plain sum, and fills generated archives right up to the size limit.
-- test/real_size.stet compares every numbered window and every position's chance with a second model, on one set of awkward sources and one of padded clips, at sizes 1,023 and 48,000. It then counts a million draws in each way, by position and by window, and a million of a mix, by position and by part. It also checks that draws spread evenly over a source of 3 × 2^61 positions.
-- test/large.stet runs the archive and the million clips above. It also checks that a chance isn't slowed by a million events that can't cover its position, even under a long event, and that a mix isn't slowed by having a thousand kinds, or by a million events of other kinds.
-- test/busy_log.sh asks for chances under the 192,000 events above, around any event, around a kind and of three mixes, and allows each 10 s. test/crowds.sh times 20 drawn logs of 96,000 events, and allows each 5 s. Their programs are in timed/.
+The tests compare the package with two slow models. One checks generated sources with windows of up to 9 positions, and the other checks awkward sources with windows of 1,023 and 48,000. To check everything, run `stet prove --thorough` and then `stet test --thorough --scripts`. AGENTS.md says where each kind of test is.

@@ -31,9 +31,10 @@ test "the README's owls and frogs give what it shows" {
   expect "{mix.chance(0, 500)}" == "1/4"
 }
 
-test "the README's clip gives what it says" {
+test "the README's clip gives what it shows" {
   clip = Source { length: 30, events: [span(5, 20)], kinds: ["owl"] }
   index = Index.new([Source { length: 1000 }, clip], 50, pad_clips: true)
   window = draws(index, :around_kind("owl"), 1)[0]
-  expect window.source == 1 and window.size == 30 and window.pad_before + window.pad_after == 20
+  expect (window.pad_before, window.size, window.pad_after) == (10, 30, 10)
+  expect window.covers(1, 29)
 }
