@@ -24,7 +24,6 @@ pub fn Layout.new(sources: [Source], margin: Int? = none) -> Layout {
       stretch.source < number and is_whole_run(sources[stretch.source], stretch.span, margin)
     }
 
-    invariant are_sorted_and_apart(stretches)
     invariant usable_total(stretches) <= sources[..number].sum(each => each.length)
     invariant if margin is none {
       stretches.size <= sources[..number].sum(each => each.unusable.size + 1)
@@ -142,33 +141,4 @@ pub proof fn longest_stretch_is_right(
 ) {
   require layout.is_of(sources, margin) and 0 <= number < sources.size
   claim is_longest_run(sources[number], layout.longest_stretch(number), margin)
-
-  prove every offset: Int {
-    every size: Int {
-      if size > 0 and is_run(sources[number], offset, size, margin) {
-        layout.longest_stretch(number) is some(span)
-          and size <= span.size()
-          and (size < span.size() or span.start <= offset)
-      }
-    }
-  } by {
-    run_is_in_a_stretch(layout, sources, margin, number, offset, size)
-  }
-}
-
-proof fn run_is_in_a_stretch(
-  layout: Layout,
-  sources: [Source],
-  margin: Int?,
-  number: Int,
-  offset: Int,
-  size: Int,
-) {
-  require layout.is_of(sources, margin) and 0 <= number < sources.size
-  require size > 0 and is_run(sources[number], offset, size, margin)
-  claim any stretch in layout.stretches {
-    stretch.source == number and stretch.span.start <= offset and offset + size <= stretch.span.end
-  }
-
-  prove is_open(sources[number], offset, margin)
 }

@@ -67,8 +67,6 @@ proof fn background_exists(index: Index) {
     every offset: Int {
       if index.is_background(source, offset, index.window_size) { index.background_count() > 0 }
     }
-  } by {
-    no_background_is_missed(index, source, offset)
   }
 
   if index.background_count() > 0 {

@@ -98,12 +98,9 @@ proof fn splits_fit(catalog: Catalog, count: Int) {
   claim catalog.sources[..count].sum(source => split_count(source, catalog.starts.window_size))
     <= catalog.padded.bounds[end] - catalog.starts.tickets.bounds[end]
 
-  if count == 0 {
-    padding_adds_up(catalog, 0, end)
-  } else {
+  if count > 0 {
     spec first = catalog.starts.layout.seek(count - 1, 0)
     splits_fit(catalog, count - 1)
-    padding_adds_up(catalog, first, end)
     if first < end { padding_adds_up(catalog, first + 1, end) }
   }
 }

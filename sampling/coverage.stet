@@ -139,6 +139,7 @@ pub proof fn windows_around_cover(index: Index, id: EventId, source: Int, positi
 
   if index.is_padded_clip(id.source) {
     if source != id.source {
+      // None of this clip's numbers is another clip's.
       clips_are_apart(index, min(source, id.source), max(source, id.source))
     }
   } else {
