@@ -16,13 +16,12 @@ fn split_count(source: Source, window_size: Int) -> Int {
   if 0 < source.length < window_size and is_clean { window_size - source.length + 1 } else { 0 }
 }
 
-// Gives each source a ticket for each of its splits.
-fn Catalog.number_clips(self) -> Tickets {
-  claim @are_clip_tickets(result)
+// Gives each source a ticket for each of its splits. They always fit, so this is never none.
+fn Catalog.number_clips(self) -> Tickets? {
+  claim result is some(clips) and @are_clip_tickets(clips)
 
   proof splits_fit(self, @sources.size)
   Tickets.of_weights(@sources.map(source => split_count(source, @starts.window_size)))
-    else panic("there are no more splits than padded windows")
 }
 
 // Returns the numbers of a source's windows, if it's a padded clip.
